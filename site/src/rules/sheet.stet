@@ -1,0 +1,96 @@
+// A sheet is a grid of cells. The first column holds the order, the last holds the totals, and
+// each formula reads only the columns to its left.
+import ./expression { Value }
+import ./formula { Formula }
+import ./numbers { Whole }
+import ./orders { Limits, Order }
+
+pub type Unit = count(one: Text, many: Text) | dollars | grams | percent
+
+pub type Content = input(Limits) | formula(Formula)
+
+pub data Cell { name: Text, about: Text, unit: Unit, column: Int, row: Int, content: Content }
+
+// The cells are listed column by column, and elsewhere a cell is known by its position here.
+pub data Sheet { title: Text, cells: List<Cell> }
+
+// A formula that stands in for one cell's own. It may be a typo, or the player's guess at one.
+pub data Change { cell: Size, formula: Formula }
+
+pub fn Cell.formula(self) -> read Formula? {
+  if @content is :formula(found) { found } else { none }
+}
+
+pub fn Sheet.limits(self) -> List<Limits> {
+  @cells.filter_map(cell => if cell.content is :input(limits) { some(limits) } else { none })
+}
+
+pub fn Sheet.is_legal(self, order: [Int]) -> Bool { orders.is_legal(order, @limits()) }
+
+pub fn Sheet.legal_orders(self) -> List<Order> { orders.all_legal(@limits()) }
+
+pub fn Sheet.last_column(self) -> Int { @cells.last()?.column else 0 }
+
+pub fn Sheet.is_total(self, cell: Int) -> Bool { @cells.get(cell)?.column == @last_column() }
+
+pub fn Sheet.is_middle(self, cell: Int) -> Bool {
+  @cells.get(cell) is some(found) and 0 < found.column < @last_column()
+}
+
+fn Sheet.positions(self) -> List<Size> { List.filled_by(@cells.size, cell => cell) }
+
+pub fn Sheet.total_cells(self) -> List<Size> { @positions().filter(cell => @is_total(cell)) }
+
+pub fn Sheet.formula_cells(self) -> List<Size> {
+  @positions().filter(cell => @cells[cell].content is :formula(_))
+}
+
+pub fn Sheet.find(self, name: Str) -> Size? { @cells.find_where(cell => cell.name == name) }
+
+// The names that a formula in this column may use.
+pub fn Sheet.names_left_of(self, column: Int) -> List<Text> {
+  @cells.filter(cell => cell.column < column).map(cell => cell.name)
+}
+
+pub fn Sheet.read_change(self, cell: Size, text: Str) -> Change {
+  Change { cell, formula: formula.read(text, @names_left_of(@cells[cell].column)) }
+}
+
+// Every cell's value on the sheet as it should be.
+pub fn Sheet.run(self, order: [Int]) -> List<Value> {
+  var values = List<Value>()
+  for cell in @cells { values.push(cell.value(order, values)) }
+  values
+}
+
+// Every cell's value on a copy of the sheet that has this change.
+pub fn Sheet.run_with(self, change: Change, order: [Int]) -> List<Value> {
+  var values = List<Value>()
+  for position, cell in @cells {
+    if position == change.cell {
+      values.push(change.formula.expression.value(values))
+    } else {
+      values.push(cell.value(order, values))
+    }
+  }
+
+  values
+}
+
+fn Cell.value(self, order: [Int], earlier: [Value]) -> Value {
+  match @content {
+    :input(_) => Whole.of(order[earlier.size])
+    :formula(own) => own.expression.value(earlier)
+  }
+}
+
+pub fn Sheet.totals(self, order: [Int]) -> List<Value> { @only_totals(@run(order)) }
+
+pub fn Sheet.totals_with(self, change: Change, order: [Int]) -> List<Value> {
+  @only_totals(@run_with(change, order))
+}
+
+fn Sheet.only_totals(self, values: [Value]) -> List<Value> {
+  first = @cells.partition_point(cell => cell.column < @last_column())
+  values[first..]
+}
