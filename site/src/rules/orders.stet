@@ -30,7 +30,9 @@ pub fn all_legal(limits: [Limits]) -> List<Order> {
   found = starts.flat_map(start => amounts.map(amount => start + [amount]))
 
   // A legal order is a shorter legal order with one more amount on its end.
-  prove every order: Order { if is_legal(order, limits) { found.has(order) } } by {
+  prove every order: Order {
+    if is_legal(order, limits) { found.has(order) }
+  } by {
     if is_legal(order, limits) {
       spec start = order[..order.size - 1]
       spec amount = order[order.size - 1]

@@ -1,0 +1,67 @@
+// A puzzle is a sheet with one typo planted in it. `plant` is the only way to make one.
+import ./expression { Value }
+import ./orders { Order }
+import ./sheet { Change, Sheet }
+import ./typos { Typo }
+
+pub type Puzzle {
+  pub readonly sheet: Sheet,
+  pub readonly allowed: List<Typo>,
+  pub readonly planted: Typo,
+  // The order that a customer complained about.
+  pub readonly complaint: Order,
+}
+  claim @allowed == typos.allowed(@sheet) and @allowed.has(@planted)
+  // A known legal order exposes the typo.
+  claim @sheet.is_legal(@complaint)
+  claim @sheet.totals_with(@planted.change, @complaint) != @sheet.totals(@complaint)
+  // No trial can make the locked copy show anything but whole numbers.
+  claim every order: Order {
+    if @sheet.is_legal(order) { are_whole(@sheet.run_with(@planted.change, order)) }
+  }
+  // Nobody has to guess between two cells, or pay for a peek, since some totals tell them apart.
+  claim every rival in @allowed {
+    rival.change.cell == @planted.change.cell or any order: Order {
+      @sheet.is_legal(order) and tells_apart(@sheet, @planted.change, rival.change, order)
+    }
+  }
+
+// Gives none if the typo isn't allowed, or wouldn't make a fair puzzle.
+pub fn plant(plan: Sheet, typo: Typo) -> Puzzle? {
+  claim if result is some(puzzle) { puzzle.sheet == plan and puzzle.planted == typo }
+
+  allowed = typos.allowed(plan)
+  if not allowed.has(typo) { return none }
+  legal = plan.legal_orders()
+  if not legal.all(order => are_whole(plan.run_with(typo.change, order))) { return none }
+
+  complaint = try legal.max_by(order => damage(plan, typo.change, order))
+  if plan.totals_with(typo.change, complaint) == plan.totals(complaint) { return none }
+
+  for rival in allowed {
+    if rival.change.cell == typo.change.cell { continue }
+
+    // Trying the complaint first spares most rivals a search.
+    if tells_apart(plan, typo.change, rival.change, complaint) { continue }
+    if not legal.any(order => tells_apart(plan, typo.change, rival.change, order)) { return none }
+  }
+
+  Puzzle { sheet: plan, allowed, planted: typo, complaint }
+}
+
+pub fn tells_apart(plan: Sheet, one: Change, other: Change, order: [Int]) -> Bool {
+  plan.totals_with(one, order) != plan.totals_with(other, order)
+}
+
+fn are_whole(values: [Value]) -> Bool { values.all(value => value is not none) }
+
+// How far out the totals are. The order that's furthest out makes the best complaint.
+fn damage(plan: Sheet, change: Change, order: [Int]) -> Int {
+  right = plan.totals(order)
+  var total = 0
+  for at, value in plan.totals_with(change, order) {
+    if value is some(got) and right[at] is some(wanted) { total += (got - wanted).abs() }
+  }
+
+  total
+}
