@@ -16,14 +16,16 @@ pub fn Trial.reading(self, cell: Int) -> Reading? {
 // Whether a sheet with this change would have shown just what was seen.
 pub fn explains(plan: Sheet, change: Change, trial: Trial) -> Bool {
   claim result == every reading in trial.readings {
-    plan.run_with(change, trial.order)[reading.cell] == reading.value
+    plan.run_with(change, trial.order).get(reading.cell) == some(reading.value)
   }
 
   values = plan.run_with(change, trial.order)
-  trial.readings.all(reading => values[reading.cell] == reading.value)
+  trial.readings.all(reading => values.get(reading.cell) == some(reading.value))
 }
 
 pub fn explains_all(plan: Sheet, change: Change, trials: [Trial]) -> Bool {
+  claim result == every trial in trials { explains(plan, change, trial) }
+
   trials.all(trial => explains(plan, change, trial))
 }
 

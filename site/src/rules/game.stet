@@ -1,0 +1,195 @@
+// One attempt at a puzzle: the moves that a player can make, what they cost, and what they reveal.
+import ./evidence { Reading, Suspicion, Trial }
+import ./orders { Order }
+import ./puzzle { Puzzle }
+import ./sheet { Change }
+import ./typos
+import ./verdict { Verdict }
+
+pub const fee = 20
+pub const trial_price = 1
+pub const peek_price = 3
+pub const slip_price = 4
+pub const miss_price = 5
+
+pub type Move =
+  | try_order(Order)
+  | peek(cell: Size)
+  // Pays to learn the order that the customer complained about, and runs it.
+  | find_slip
+  | accuse(cell: Size, text: Text)
+  | give_up
+
+pub type Refusal =
+  | over
+  | too_dear
+  | illegal_order
+  | already_tried
+  | already_peeked
+  | not_a_middle_cell
+  | not_a_formula_cell
+  | unreadable(reason: Text)
+  | cleared
+  | unchanged
+  | contradicted
+  | already_accused
+
+pub type Outcome = open | solved | gave_up | out_of_coins
+
+// An accusation that was wrong.
+pub data Miss { guess: Change, verdict: Verdict }
+
+pub type Game {
+  pub readonly puzzle: Frozen<Puzzle>,
+  pub readonly coins: Int = fee,
+  pub readonly orders: List<Order> = [],
+  pub readonly peeked: Size? = none,
+  pub readonly misses: List<Miss> = [],
+  pub readonly outcome: Outcome = :open,
+}
+  claim 0 <= @coins <= fee
+  claim every order in @orders { @puzzle.sheet.is_legal(order) }
+  claim if @peeked is some(cell) { @puzzle.sheet.is_middle(cell) }
+
+pub fn Game.new(hidden: Frozen<Puzzle>) -> Game { Game { puzzle: hidden } }
+
+pub fn Game.is_visible(self, cell: Int) -> Bool { @puzzle.sheet.is_total(cell) or cell == @peeked }
+
+// All that the player has seen of the locked copy.
+pub fn Game.trials(self) -> List<Trial> {
+  claim result.map(trial => trial.order) == @orders
+  claim every trial in result {
+    every reading in trial.readings {
+      @puzzle.sheet.is_total(reading.cell) or reading.cell == @peeked
+    }
+  }
+
+  claim every trial in result {
+    evidence.explains(@puzzle.sheet, @puzzle.planted.change, trial)
+  }
+
+  @orders.map(order => @observe(order))
+}
+
+fn Game.observe(self, order: Order) -> Trial {
+  claim result.order == order
+  claim every reading in result.readings { @is_visible(reading.cell) }
+  claim evidence.explains(@puzzle.sheet, @puzzle.planted.change, result)
+
+  values = @puzzle.sheet.run_with(@puzzle.planted.change, order)
+  var readings = List<Reading>()
+  for cell, value in values {
+    if @is_visible(cell) { readings.push(Reading { cell, value }) }
+  }
+
+  Trial { order, readings }
+}
+
+pub fn Game.suspicion(self, cell: Int) -> Suspicion {
+  claim result.is_cleared() == every typo in typos.allowed(@puzzle.sheet) {
+    typo.change.cell != cell or not evidence.explains_all(@puzzle.sheet, typo.change, @trials())
+  }
+
+  // The player is never told that the faulty cell is innocent.
+  claim if cell == @puzzle.planted.change.cell { not result.is_cleared() }
+
+  evidence.suspicion(@puzzle.sheet, @puzzle.allowed, @trials(), cell)
+}
+
+pub table price(move: Move) -> Int {
+  :try_order(_) => trial_price
+  :peek(_)      => peek_price
+  :find_slip    => slip_price
+  :accuse(_, _) => 0
+  :give_up      => 0
+}
+
+// Says why this move can't be made, or gives none if it can. Asking costs nothing.
+pub fn Game.refusal(self, move: Move) -> Refusal? {
+  if @outcome != :open { return :over }
+
+  problem: Refusal? = match move {
+    :try_order(order) => @order_refusal(order)
+    :find_slip => @order_refusal(@puzzle.complaint)
+    :peek(_) if @peeked is not none => :already_peeked
+    :peek(cell) if not @puzzle.sheet.is_middle(cell) => :not_a_middle_cell
+    :accuse(cell, text) => @accusation_refusal(cell, text)
+    :peek(_) | :give_up => none
+  }
+
+  if problem is none and price(move) > @coins { :too_dear } else { problem }
+}
+
+fn Game.order_refusal(self, order: Order) -> Refusal? {
+  if not @puzzle.sheet.is_legal(order) { return :illegal_order }
+  if @orders.has(order) { :already_tried } else { none }
+}
+
+// An accusation that the player could already know to be wrong is turned away without a fine.
+fn Game.accusation_refusal(self, cell: Size, text: Str) -> Refusal? {
+  own = @puzzle.sheet.cells.get(cell)?.formula() else return :not_a_formula_cell
+  if @suspicion(cell).is_cleared() { return :cleared }
+  guess = @puzzle.sheet.read_change(cell, text) catch problem { return :unreadable(problem.reason) }
+  if guess.formula.expression == own.expression { return :unchanged }
+  if not evidence.explains_all(@puzzle.sheet, guess, @trials()) { return :contradicted }
+  if @misses.any(miss => miss.guess == guess) { :already_accused } else { none }
+}
+
+// Makes the move, unless it's refused.
+pub fn Game.play(edit self, move: Move) {
+  claim if (old self).refusal(move) is not none { identical(self, old self) }
+  claim if old @outcome != :open { identical(self, old self) }
+  claim @puzzle == old @puzzle
+
+  // There's one peek, and it can't be moved.
+  claim if old @peeked is not none { @peeked == old @peeked }
+
+  // Only a wrong accusation costs anything but its listed price.
+  claim if (old self).refusal(move) is none and @misses.size == old @misses.size {
+    @coins == old @coins - price(move)
+  }
+
+  claim @coins >= old @coins - max(price(move), miss_price)
+  claim if @outcome == :solved and old @outcome != :solved {
+    move is :accuse(cell, _) and cell == @puzzle.planted.change.cell
+  }
+
+  if @refusal(move) is not none { return }
+  @coins -= price(move)
+  match move {
+    :try_order(order) => @orders.push(order)
+    :find_slip => @orders.push(@puzzle.complaint)
+    :peek(cell) => @peeked = cell
+    :accuse(cell, text) =>
+      @accuse(@puzzle.sheet.read_change(cell, text) catch _ { panic("it was just read") })
+    :give_up => @outcome = :gave_up
+  }
+}
+
+fn Game.accuse(edit self, guess: Change) {
+  found = verdict.judge(@puzzle.value, guess)
+  if found == :right {
+    @outcome = :solved
+    return
+  }
+
+  @misses.push(Miss { guess, verdict: found })
+  if found is :disproved(order) { @orders.push(order) }
+  if @coins < miss_price { @outcome = :out_of_coins }
+  @coins = max(@coins - miss_price, 0)
+}
+
+// A move that's refused is skipped, so no saved list of moves can break a rule.
+pub fn replay(hidden: Frozen<Puzzle>, moves: [Move]) -> Game {
+  var game = Game(hidden)
+  for move in moves { game.play(move) }
+  game
+}
+
+pub const coins_for_three_stars = 14
+pub const coins_for_two_stars = 8
+
+pub fn Game.stars(self) -> Int {
+  if @outcome != :solved { return 0 }
+  if @coins >= coins_for_three_stars { 3 } else if @coins >= coins_for_two_stars { 2 } else { 1 }
+}

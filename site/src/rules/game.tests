@@ -1,0 +1,96 @@
+import ./bakery { shop }
+
+const icing = 5
+const packing = 7
+const bill = 9
+const truth = "MAX(boxes, 5)"
+
+fn planted_packing() -> Frozen<Puzzle> {
+  typo = typos.find(shop, "packing", truth) else panic("no typo")
+  Frozen.of(puzzle.plant(shop, typo) else panic("no puzzle"))
+}
+
+fn after(moves: [Move]) -> Game { replay(planted_packing(), moves) }
+
+fn trials_of_cupcakes(count: Size) -> List<Move> {
+  List.filled_by(count, cupcakes => Move.try_order([cupcakes, 8]))
+}
+
+test "a trial costs a coin, and shows only the totals" {
+  game = after([:try_order([1, 0])])
+  expect game.coins == 19
+  expect game.trials().map(trial => trial.readings)
+    == [[Reading { cell: 8, value: 1 }, Reading { cell: 9, value: 7 }]]
+}
+
+test "an order that's illegal or was already tried is refused" {
+  game = after([:try_order([1, 0])])
+  expect game.refusal(:try_order([1, 0])) == :already_tried
+  expect game.refusal(:try_order([37, 0])) == :illegal_order
+  expect game.refusal(:try_order([1])) == :illegal_order
+  expect game.refusal(:try_order([36, 8])) is none
+}
+
+test "a peek shows one middle cell, for trials before it and after it" {
+  game = after([:try_order([1, 0]), :peek(packing), :try_order([0, 7])])
+  expect game.coins == 15
+  expect game.trials().map(trial => trial.reading(packing)?.value) == [5, 7]
+  expect game.refusal(:peek(icing)) == :already_peeked
+  expect after([]).refusal(:peek(each(0, bill, 99))) == :not_a_middle_cell
+}
+
+test "the slip runs the order that was complained about, once" {
+  game = after([:find_slip, :find_slip])
+  expect game.coins == 16 and game.orders == [game.puzzle.complaint]
+}
+
+test "the right accusation ends the game, and costs nothing" {
+  game = after([:try_order([1, 0]), :accuse(packing, truth), :try_order([2, 0]), :give_up])
+  expect game.outcome == :solved and game.coins == 19 and game.stars() == 3
+}
+
+test "a wrong accusation is fined, and the order that disproves it is run" {
+  game = after([:accuse(packing, "MAX(boxes, 4)")])
+  expect game.outcome == :open and game.coins == 15 and game.orders == [[0, 0]]
+}
+
+test "an accusation that's plainly wrong is turned away for free" {
+  from_bill = Move.accuse(bill, "price - discount + MAX(packing, 5)")
+  game = after([from_bill, :try_order([1, 0])])
+  expect game.misses.map(miss => miss.verdict) == [:wrong_cell]
+  expect after([from_bill]).refusal(from_bill) == :already_accused
+  expect game.refusal(:accuse(icing, "100")) == :cleared
+  expect game.refusal(:accuse(packing, "MAX(boxes, 4)")) == :contradicted
+  expect game.refusal(:accuse(packing, "max((boxes),3)")) == :unchanged
+  expect game.refusal(:accuse(packing, "MAX(")) is some(:unreadable(_))
+  expect game.refusal(:accuse(each(0, 99), "1")) == :not_a_formula_cell
+}
+
+test "with an empty purse, a player can still accuse" {
+  spent = trials_of_cupcakes(20)
+  expect after(spent).refusal(:try_order([1, 0])) == :too_dear
+  expect after(spent + [Move.accuse(packing, truth)]).stars() == 1
+}
+
+test "a fine that can't be paid loses the game" {
+  miss = Move.accuse(packing, "MAX(boxes, 4)")
+  paid = after(trials_of_cupcakes(15) + [miss])
+  expect paid.outcome == :open and paid.coins == 0
+  unpaid = after(trials_of_cupcakes(16) + [miss])
+  expect unpaid.outcome == :out_of_coins and unpaid.coins == 0 and unpaid.stars() == 0
+}
+
+test "the stars follow the coins that are left" {
+  stars = [6, 7, 12, 13].map(
+    count => after(trials_of_cupcakes(count) + [Move.accuse(packing, truth)]).stars()
+  )
+  expect stars == [3, 2, 2, 1]
+}
+
+test "whatever is played, the faulty cell stays a suspect and can be named" (moves: List<Move>) {
+  var game = after(moves)
+  expect not game.suspicion(packing).is_cleared()
+  if game.outcome != :open { return }
+  game.play(:accuse(packing, truth))
+  expect game.outcome == :solved
+}
