@@ -65,3 +65,13 @@ fn damage(plan: Sheet, change: Change, order: [Int]) -> Int {
 
   total
 }
+
+// What the customer noticed: the first total that came out wrong.
+pub data Symptom { cell: Size, got: Value, wanted: Value }
+
+pub fn Puzzle.symptom(self) -> Symptom {
+  (got, wanted) = (@sheet.run_with(@planted.change, @complaint), @sheet.run(@complaint))
+  cell = @sheet.total_cells().first_where(total => got[total] != wanted[total])
+    else panic("the complaint has no wrong total")
+  Symptom { cell, got: got[cell], wanted: wanted[cell] }
+}

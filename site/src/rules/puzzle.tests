@@ -33,3 +33,8 @@ test "a change that isn't an allowed typo isn't planted" {
   change = bakery.shop.read_change(3, "cupcakes * 3 + cakes * 16")
   expect plant(bakery.shop, Typo { change, position: 2 }) is none
 }
+
+test "the symptom is the total that's wrong" {
+  found = plant_in(bakery.shop, "discount", "IF(price > 60, ROUNDDOWN(price / 10), 0)")
+  expect found?.symptom() == Symptom { cell: 9, got: 64, wanted: 58 }
+}

@@ -1,0 +1,120 @@
+// Every case has a number. The first few have stories, and the rest are drawn from their numbers.
+import random
+import ./bakery { Counter }
+import ./puzzle { Puzzle }
+import ./sheet { Sheet }
+import ./typos { Typo }
+
+pub const last_case = 99_999
+
+pub type CaseNumber = Int where 1 <= it <= last_case
+
+pub data Story { title: Text, tale: Text, counter: Counter, cell: Text, typo: Text }
+
+pub const stories: List<Story> = [
+  Story {
+    title: "A Desert's Worth",
+    tale: "The miller has sent the sugar by camel, and he says there's more on the way.",
+    counter: :shop,
+    cell: "icing",
+    typo: "IF(cakes >= 3, cakes * 4000, 100)",
+  },
+  Story {
+    title: "Pocket Money",
+    tale: "A small boy counted out his coins twice, and left in tears.",
+    counter: :shop,
+    cell: "packing",
+    typo: "MAX(boxes, 5)",
+  },
+  Story {
+    title: "The Regular's Grudge",
+    tale: "Mrs. Abara knows the price list by heart. Nobody else has noticed a thing.",
+    counter: :shop,
+    cell: "discount",
+    typo: "IF(price > 60, ROUNDDOWN(price / 10), 0)",
+  },
+  Story {
+    title: "The Lighthouse Party",
+    tale: "The keeper enjoyed his birthday right up until he opened the envelope.",
+    counter: :party,
+    cell: "fuel",
+    typo: "MIN(detour * 3, 40)",
+  },
+  Story {
+    title: "Scraping the Barrel",
+    tale: "The sugar ran out at four in the morning, with the oven still hot.",
+    counter: :party,
+    cell: "trays",
+    typo: "ROUNDUP(tarts / 13)",
+  },
+  Story {
+    title: "The Accountants' Ball",
+    tale: "It isn't the dollar, they say. It's the principle.",
+    counter: :party,
+    cell: "discount",
+    typo: "IF(food >= 200, ROUNDDOWN(food * 15 / 100), 0)",
+  },
+  Story {
+    title: "Old Friends",
+    tale: "The Grand has been a customer for years, and its manager is beginning to wonder why.",
+    counter: :hotel,
+    cell: "rate",
+    typo: "MIN(5 + years * 4, 12)",
+  },
+  Story {
+    title: "The Missing Hour",
+    tale: "The night baker was home by two. Somebody was charged until three.",
+    counter: :hotel,
+    cell: "minutes",
+    typo: "batches * 25 + loads * 48",
+  },
+  Story {
+    title: "Nine Dollars Either Way",
+    tale: "One hotel says it was overcharged. Another has gone suspiciously quiet.",
+    counter: :hotel,
+    cell: "van",
+    typo: "IF(price - rush >= 150, 0, 9)",
+  },
+]
+
+pub fn story(number: CaseNumber) -> read Story? { stories.get(number - 1) }
+
+pub fn counter(number: CaseNumber) -> Counter {
+  story(number)?.counter else Counter.all[number % Counter.all.size]
+}
+
+// The same number always gives the same puzzle, so a link to a case can be shared.
+pub fn open(number: CaseNumber) -> Puzzle {
+  plan = counter(number).sheet()
+  told = story(number) else return draw(plan, number)
+  typo = typos.find(plan, told.cell, told.typo) else panic("a story's typo isn't allowed")
+  puzzle.plant(plan, typo) else panic("a story's typo isn't fair")
+}
+
+// Picks a token first and then a slip, or numbers would crowd out every other kind of typo.
+fn draw(plan: Sheet, seed: Int) -> Puzzle {
+  var rng = random.new(seed)
+  allowed = typos.allowed(plan)
+  spots = Set.of(allowed.map(spot)).keys()
+  sample = rng.sample(plan.legal_orders(), 200)
+  loop {
+    chosen = spots[rng.below(spots.size)]
+    slips = allowed.filter(typo => spot(typo) == chosen)
+    typo = slips[rng.below(slips.size)]
+
+    // A typo that most orders expose is quick to find. A few are let through, since some cells have
+    // no other kind, and would otherwise be above suspicion.
+    exposing = sample.count(order => plan.totals_with(typo.change, order) != plan.totals(order))
+    is_worth_it = if exposing > sample.size / 2 { rng.below(5) == 0 } else { exposing > 0 }
+    if is_worth_it and puzzle.plant(plan, typo) is some(found) { return found }
+  }
+}
+
+fn spot(typo: Typo) -> (Size, Size) { (typo.change.cell, typo.position) }
+
+// Turns any whole number into that of a drawn case on this sheet.
+pub fn drawn_case(wanted: Counter, roll: Size) -> CaseNumber {
+  claim result > stories.size and counter(result) == wanted
+
+  300 + roll % 3000 * 3 + Int(wanted)
+}
