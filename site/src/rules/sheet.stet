@@ -94,3 +94,14 @@ fn Sheet.only_totals(self, values: [Value]) -> List<Value> {
   first = @cells.partition_point(cell => cell.column < @last_column())
   values[first..]
 }
+
+// The cells that this one's formula names, each once, from left to right in the formula.
+pub fn Sheet.sources(self, cell: Size) -> List<Size> {
+  own = @cells[cell].formula() else return []
+  named = own.tokens.filter_map(token => if token is :name(name) { @find(name) } else { none })
+  Set.of(named).keys()
+}
+
+pub fn Sheet.cells_in(self, column: Int) -> List<Size> {
+  @positions().filter(cell => @cells[cell].column == column)
+}

@@ -1,0 +1,95 @@
+// The sheet itself: the order on the left, the totals on the right, and the wires between.
+import ../rules/expression { Value }
+import ../rules/orders { Limits }
+import ../rules/sheet { Cell, Sheet }
+import ../wording
+import ./formula_text { FormulaText }
+import ./wires { Wires }
+
+// A field that's blank, or doesn't hold a whole number, is none in `draft`.
+pub view Board(plan: Sheet, edit draft: List<Int?>) {
+  var pointed_at: Size? = none
+  live order = @draft.filter_map(amount => amount)
+  live values: List<Value>? = if plan.is_legal(@order) { plan.run(@order) } else { none }
+
+  <div class="board">
+    <div class="letters" aria-hidden="true">
+      for column in 0..=plan.last_column() {
+        <div><b>{wording.column_letter(column)}</b>{heading(plan, column)}</div>
+      }
+    </div>
+    <div class="grid">
+      <Wires plan={plan} lit={@pointed_at}/>
+      for column in 0..=plan.last_column() {
+        <div
+          class="column"
+          class.totals={column == plan.last_column()}
+          class.order={column == 0}
+          role="group"
+          aria-label={heading(plan, column)}
+        >
+          for at in plan.cells_in(column) {
+            <div
+              class="slot"
+              on.pointerenter={@pointed_at = at}
+              on.pointerleave={@pointed_at = none}
+            >
+              match plan.cells[at].content {
+                :input(limits) => <InputCell
+                  cell={plan.cells[at]}
+                  limits={limits}
+                  amount={edit @draft[at]}
+                />
+                :formula(own) => <div class="cell">
+                  {plan.cells[at].name}
+                  <FormulaText shown={own}/>
+                  if @values is some(values) {
+                    <output>{wording.amount(plan.cells[at], values[at])}</output>
+                  }
+                </div>
+              }
+            </div>
+          }
+        </div>
+      }
+    </div>
+  </div>
+}
+
+fn heading(plan: Sheet, column: Int) -> Text {
+  if column == 0 {
+    "Your trial order"
+  } else if column == plan.last_column() {
+    "Totals"
+  } else {
+    "Middle cells"
+  }
+}
+
+view InputCell(cell: Cell, limits: Limits, edit amount: Int?) {
+  live slid: Int = @amount else limits.least
+
+  <div class="input-cell">
+    <label>
+      <span>{cell.name}</span>
+      <input
+        type="number"
+        aria-label={cell.name}
+        required
+        min={limits.least}
+        max={limits.most}
+        value={edit @amount}
+      />
+    </label>
+    <input
+      type="range"
+      aria-label="Slide {cell.name}"
+      tabindex="-1"
+      min={limits.least}
+      max={limits.most}
+      value={@slid}
+      on.input={@amount = value}
+    />
+    <small>"{cell.about} {limits.least} to {limits.most}."</small>
+  </div>
+}
