@@ -3,7 +3,7 @@ import ../rules/expression { Value }
 import ../rules/orders { Limits }
 import ../rules/sheet { Cell, Sheet }
 import ../wording
-import ./formula_text { FormulaText }
+import ./formula_cell { FormulaCell }
 import ./wires { Wires }
 
 // A field that's blank, or doesn't hold a whole number, is none in `draft`.
@@ -40,13 +40,7 @@ pub view Board(plan: Sheet, edit draft: List<Int?>) {
                   limits={limits}
                   amount={edit @draft[at]}
                 />
-                :formula(own) => <div class="cell">
-                  {plan.cells[at].name}
-                  <FormulaText shown={own}/>
-                  if @values is some(values) {
-                    <output>{wording.amount(plan.cells[at], values[at])}</output>
-                  }
-                </div>
+                :formula(_) => <FormulaCell plan={plan} at={at} values={@values}/>
               }
             </div>
           }
