@@ -16,7 +16,7 @@
   --caramel: light-dark(#d08a1d, #e2ab4f);
 }
 
-body { background: var(--cream) }
+html, body { background: var(--cream) }
 
 h1, h2, h3 { font-family: var(--font-heading); letter-spacing: 0 }
 

@@ -23,3 +23,15 @@ pub fn order(plan: Sheet, amounts: [Int]) -> Text {
 pub fn column_letter(column: Int) -> Text { "ABCDEFGH"[column..column + 1] }
 
 pub fn address(cell: Cell) -> Text { "{column_letter(cell.column)}{cell.row + 1}" }
+
+// Joins words as in "a, b and c".
+pub fn listed(words: [Text]) -> Text {
+  last = words.last() else return ""
+  if words.size == 1 { last } else { "{words[..words.size - 1].join(", ")} and {last}" }
+}
+
+expect listed(["a"]) == "a" and listed(["a", "b", "c"]) == "a, b and c"
+
+pub fn names(plan: Sheet, cells: [Size]) -> Text {
+  listed(cells.map(cell => plan.cells[cell].name))
+}

@@ -34,9 +34,9 @@ pub data Suspicion { left: List<Typo>, allowed_count: Size }
 
 pub fn Suspicion.is_cleared(self) -> Bool { @left.is_empty() }
 
-// Whether a typo in this token of the cell's formula could still be the real one.
-pub fn Suspicion.doubts(self, position: Int) -> Bool {
-  @left.any(typo => typo.position == position)
+// The positions of the tokens in the cell's formula that could still have been mistyped.
+pub fn Suspicion.doubted_tokens(self) -> List<Size> {
+  Set.of(@left.map(typo => typo.position)).keys()
 }
 
 pub fn suspicion(plan: Sheet, allowed: [Typo], trials: [Trial], cell: Int) -> Suspicion {
@@ -51,4 +51,26 @@ pub fn suspicion(plan: Sheet, allowed: [Typo], trials: [Trial], cell: Int) -> Su
   own = allowed.filter(typo => typo.change.cell == cell)
   left = own.filter(typo => explains_all(plan, typo.change, trials))
   Suspicion { left, allowed_count: own.size }
+}
+
+// What one trial added to those before it.
+pub data Findings { ruled_out: Int, cleared: List<Size> }
+
+pub fn findings(plan: Sheet, allowed: [Typo], earlier: [Trial], trial: Trial) -> Findings {
+  var found = Findings { ruled_out: 0, cleared: [] }
+  latest: List<Trial> = [trial]
+  for cell in plan.formula_cells() {
+    before = suspicion(plan, allowed, earlier, cell)
+    after = suspicion(plan, before.left, latest, cell)
+    found.ruled_out += before.left.size - after.left.size
+    if after.is_cleared() and not before.is_cleared() { found.cleared.push(cell) }
+  }
+
+  found
+}
+
+// The cells that didn't show what they should have.
+pub fn Trial.wrong_cells(self, plan: Sheet) -> List<Size> {
+  right = plan.run(@order)
+  @readings.filter(reading => reading.value != right[reading.cell]).map(reading => reading.cell)
 }

@@ -45,5 +45,14 @@ test "a middle cell's reading counts too" {
 
 test "only the tokens that could still be wrong are doubted" {
   found = suspicion(shop, typos.allowed(shop), [totals_seen([1, 0], 1, 7)], packing)
-  expect [0, 1, 2, 3, 4, 5].filter(position => found.doubts(position)) == [4]
+  expect found.doubted_tokens() == [4]
+}
+
+test "a trial is credited only with what it added" {
+  (first, second) = (totals_seen([18, 2], 4, 65), totals_seen([1, 0], 1, 5))
+  in_packing = typos.allowed(shop).filter(typo => typo.change.cell == packing)
+  expect findings(shop, in_packing, [first], second)
+    == Findings { ruled_out: 5, cleared: [packing] }
+  expect findings(shop, in_packing, [first, second], first)
+    == Findings { ruled_out: 0, cleared: [] }
 }

@@ -1,4 +1,5 @@
 // One attempt at a puzzle: the moves that a player can make, what they cost, and what they reveal.
+import json { Json }
 import ./evidence { Reading, Suspicion, Trial }
 import ./orders { Order }
 import ./puzzle { Puzzle }
@@ -19,6 +20,8 @@ pub type Move =
   | find_slip
   | accuse(cell: Size, text: Text)
   | give_up
+
+pub Move is Json
 
 pub type Refusal =
   | over
@@ -83,6 +86,13 @@ fn Game.observe(self, order: Order) -> Trial {
   }
 
   Trial { order, readings }
+}
+
+// What the locked copy showed in this cell for this order, if the player has seen that.
+pub fn Game.reading(self, order: Order, cell: Int) -> Reading? {
+  claim if result is not none { @orders.has(order) and @is_visible(cell) }
+
+  if @orders.has(order) { @observe(order).reading(cell) } else { none }
 }
 
 pub fn Game.suspicion(self, cell: Int) -> Suspicion {

@@ -1,5 +1,5 @@
 // The sheet itself: the order on the left, the totals on the right, and the wires between.
-import ../rules/expression { Value }
+import ../rules/game { Game }
 import ../rules/orders { Limits }
 import ../rules/sheet { Cell, Sheet }
 import ../wording
@@ -7,10 +7,12 @@ import ./formula_cell { FormulaCell }
 import ./wires { Wires }
 
 // A field that's blank, or doesn't hold a whole number, is none in `draft`.
-pub view Board(plan: Sheet, edit draft: List<Int?>) {
+pub view Board(played: Game, edit draft: List<Int?>) {
   var pointed_at: Size? = none
-  live order = @draft.filter_map(amount => amount)
-  live values: List<Value>? = if plan.is_legal(@order) { plan.run(@order) } else { none }
+  live typed = @draft.filter_map(amount => amount)
+  live order: List<Int>? = if played.puzzle.sheet.is_legal(@typed) { @typed } else { none }
+
+  plan = played.puzzle.sheet
 
   <div class="board">
     <div class="letters" aria-hidden="true">
@@ -40,7 +42,7 @@ pub view Board(plan: Sheet, edit draft: List<Int?>) {
                   limits={limits}
                   amount={edit @draft[at]}
                 />
-                :formula(_) => <FormulaCell plan={plan} at={at} values={@values}/>
+                :formula(_) => <FormulaCell played={played} at={at} order={@order}/>
               }
             </div>
           }

@@ -35,3 +35,43 @@
   background: var(--primary-text);
   box-shadow: 0 0 0 3px color-mix(in oklab, var(--primary-text) 22%, transparent);
 }
+
+.tag {
+  position: absolute;
+  top: -0.6rem;
+  left: 0.55rem;
+  padding: 0 0.45rem;
+  border-radius: 1rem;
+  background: var(--butter);
+  font-size: 0.7rem;
+  font-weight: 600;
+  line-height: 1.05rem;
+}
+
+.cleared { border-color: var(--rule); border-style: dashed; background: var(--paper); color: var(--muted-foreground) }
+.cleared .tag { background: var(--success-soft); color: var(--success) }
+
+.readout {
+  display: flex;
+  align-items: center;
+  gap: 0.3rem;
+  margin: 0.15rem -0.3rem -0.3rem;
+  padding: 0.25rem 0.5rem;
+  border-radius: 8px;
+  background: light-dark(#3b2a30, #130e11);
+  color: #f3e6da;
+}
+
+.readout span { flex: 1; font-size: 0.72rem; line-height: 1.1 }
+.readout b { font-size: 1.1rem; font-variant-numeric: tabular-nums; white-space: nowrap }
+.readout.right { background: #22603f; color: #fff }
+.readout.wrong { background: #b3261e; color: #fff; animation: jolt 0.35s }
+
+@keyframes jolt {
+  25% { translate: -4px 0 }
+  75% { translate: 4px 0 }
+}
+
+@media (prefers-reduced-motion: reduce) {
+  .readout.wrong { animation: none }
+}

@@ -1,26 +1,35 @@
 // One cell of the board that has a formula.
+import icons { Icon }
+import ../rules/evidence { Reading, Suspicion }
 import ../rules/expression { Value }
-import ../rules/sheet { Sheet }
+import ../rules/game { Game }
 import ../rules/switches { Switch }
 import ../wording
 import ./formula_text { FormulaText }
 
-// `values` has what every cell should come to, or is none while the order isn't legal.
-pub view FormulaCell(plan: Sheet, at: Size, values: List<Value>?) {
-  cell = plan.cells[at]
+// `order` is the one that's typed in, or none while that isn't legal.
+pub view FormulaCell(played: Game, at: Size, order: List<Int>?) {
+  live suspicion = played.suspicion(at)
+  live values: List<Value>? = order.map(amounts => played.puzzle.sheet.run(amounts))
+
+  cell = played.puzzle.sheet.cells[at]
   own = cell.formula() else return
 
-  <div class="cell" data-cell={at}>
+  <div class="cell" class.cleared={@suspicion.is_cleared()} data-cell={at}>
     <div class="heading">
       <b>{cell.name}</b>
       <span class="should">
-        if values is some(known) { {wording.amount(cell, known[at])} } else { "–" }
+        if @values is some(values) { {wording.amount(cell, values[at])} } else { "–" }
       </span>
     </div>
-    <div class="formula"><FormulaText shown={own}/></div>
-    if values is some(known) {
-      <Lamps lamps={switches.in_formula(own.expression, known)}/>
+    <div class="formula"><FormulaText shown={own} marked={@suspicion.doubted_tokens()}/></div>
+    if @values is some(values) {
+      <Lamps lamps={switches.in_formula(own.expression, values)}/>
     }
+    if played.is_visible(at) {
+      <Readout played={played} at={at} order={order}/>
+    }
+    <Tag suspicion={@suspicion}/>
   </div>
 }
 
@@ -35,4 +44,30 @@ view Lamps(lamps: List<Switch>) {
       </span>
     }
   </div>
+}
+
+// What the locked copy shows in this cell, once the order has been run.
+view Readout(played: Game, at: Size, order: List<Int>?) {
+  plan = played.puzzle.sheet
+
+  if order is some(amounts) and played.reading(amounts, at) is some(reading) {
+    is_right = reading.value == plan.run(amounts)[at]
+    <div class="readout" class.right={is_right} class.wrong={not is_right}>
+      <span>"Locked copy"</span>
+      <b>{wording.amount(plan.cells[at], reading.value)}</b>
+      <Icon name={if is_right { icons.check } else { icons.x }}/>
+    </div>
+  } else {
+    <div class="readout"><span>"Locked copy"</span> <b>"?"</b></div>
+  }
+}
+
+view Tag(suspicion: Suspicion) {
+  <span class="tag">
+    if suspicion.is_cleared() {
+      "Cleared"
+    } else {
+      "{suspicion.left.size.with_noun("typo fits", "typos fit")}"
+    }
+  </span>
 }

@@ -1,0 +1,28 @@
+// What the browser remembers. A game is kept as its moves, and is rebuilt by playing them again.
+import json { Json }
+import storage
+import ./rules/casebook { CaseNumber }
+import ./rules/game { Move }
+import ./rules/puzzle { Puzzle }
+
+// The stars are kept too, so that listing the cases doesn't have to play them all.
+data Attempt is Json { moves: List<Move> = [], stars: Int = 0 }
+
+data Progress is Json { attempts: Map<Int, Attempt> = Map() }
+
+live saved = storage.slot("dessert-sheet-typo", Progress {})
+
+pub fn moves(number: CaseNumber) -> List<Move> { @saved.value.attempts.get(number)?.moves else [] }
+
+// The move is checked against the newest saved game, which another tab may have added to.
+pub fn play(number: CaseNumber, hidden: Frozen<Puzzle>, move: Move) {
+  @saved.change(progress => {
+    edit attempt = progress.attempts.get_or_insert(number, Attempt {})
+    var played = game.replay(hidden, attempt.moves)
+    if played.refusal(move) is none {
+      played.play(move)
+      attempt.moves.push(move)
+      attempt.stars = played.stars()
+    }
+  })
+}

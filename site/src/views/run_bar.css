@@ -1,0 +1,22 @@
+.run-bar {
+  position: sticky;
+  bottom: 0;
+  z-index: 2;
+  display: flex;
+  align-items: center;
+  gap: 0.4rem 1rem;
+  padding: 0.65rem 1.25rem;
+  border-top: 1px solid var(--rule);
+  border-radius: 0 0 16px 16px;
+  background: var(--paper);
+}
+
+button { flex: none; min-height: 2.6rem; font-size: 0.95rem }
+p { flex: 1; margin: 0 }
+.purse { display: flex; align-items: center; gap: 0.5rem; color: var(--muted-foreground) }
+.purse :global(.coins) { color: var(--foreground); font-size: 1.25rem }
+
+@media (max-width: 44rem) {
+  .run-bar { flex-wrap: wrap; justify-content: space-between; padding: 0.6rem 0.75rem }
+  p { order: -1; flex-basis: 100%; font-size: 0.8125rem }
+}

@@ -1,0 +1,65 @@
+// The bar under the sheet, which runs the order and says what came of it.
+import icons { Icon }
+import ../rules/evidence
+import ../rules/game { Game }
+import ../rules/sheet { Sheet }
+import ../wording
+import ./coins { Coins }
+
+pub view RunBar(played: Game, draft: List<Int?>) {
+  live order = draft.filter_map(amount => amount)
+  live refusal = played.refusal(:try_order(@order))
+  live tried_as = played.orders.find(@order)
+
+  <div class="run-bar">
+    <button class="primary" aria-label="Run this order" disabled={@refusal is not none}>
+      <Icon name={icons.play}/>
+      "Run this order"
+      <Coins count={game.trial_price}/>
+    </button>
+    <p role="status">
+      if @tried_as is some(index) {
+        <Result played={played} index={index}/>
+      } else {
+        match @refusal {
+          some(:illegal_order) => "{limits_reminder(played.puzzle.sheet, draft)}"
+          some(:too_dear) => "Your purse is empty, but you can still accuse a cell."
+          some(:over) => "The sheet is unlocked. Try any order, and watch the typo spread."
+          else => {
+            if played.orders.is_empty() {
+              "The cells show what this order should give. Run it to see what the locked copy says."
+            } else {
+              "You haven't run this order yet."
+            }
+          }
+        }
+      }
+    </p>
+    <div class="purse">"Purse " <Coins count={played.coins}/></div>
+  </div>
+}
+
+view Result(played: Game, index: Size) {
+  plan = played.puzzle.sheet
+  trials = played.trials()
+  trial = trials.get(index) else return
+  wrong = trial.wrong_cells(plan)
+  found = evidence.findings(plan, played.puzzle.allowed, trials[..index], trial)
+
+  if wrong.is_empty() {
+    <b class="success">"Trial {index + 1} came out right."</b>
+  } else {
+    <b class="danger">"Trial {index + 1} got {wording.names(plan, wrong)} wrong!"</b>
+  }
+  " It ruled out {found.ruled_out.with_noun("typo", "typos")}"
+  if found.cleared.is_empty() { "." } else { ", and cleared {wording.names(plan, found.cleared)}." }
+}
+
+fn limits_reminder(plan: Sheet, draft: [Int?]) -> Text {
+  for at, limits in plan.limits() {
+    if draft[at] is some(amount) and limits.least <= amount <= limits.most { continue }
+    return "For {plan.cells[at].name}, enter a whole number from {limits.least} to {limits.most}."
+  }
+
+  ""
+}
