@@ -7,13 +7,25 @@
   --font-heading: "Iowan Old Style", "Palatino Linotype", Palatino, Georgia, "Liberation Serif", serif;
   --font-formula: ui-monospace, "SF Mono", Menlo, Consolas, "Liberation Mono", monospace;
 
-  --cream: light-dark(#fdf6ec, #1b1519);
-  --paper: light-dark(#fffdf9, #251d22);
-  --tile: light-dark(#ffffff, #30262c);
-  --rule: light-dark(#ecdcc8, #463840);
-  --wire: light-dark(#d2b99c, #6b5762);
-  --butter: light-dark(#ffe9a8, #5e4a1a);
-  --caramel: light-dark(#d08a1d, #e2ab4f);
+  --cream: #fdf6ec;
+  --paper: #fffdf9;
+  --tile: #ffffff;
+  --rule: #ecdcc8;
+  --wire: #d2b99c;
+  --butter: #ffe9a8;
+  --caramel: #d08a1d;
+}
+
+@media (prefers-color-scheme: dark) {
+  :root {
+    --cream: #1b1519;
+    --paper: #251d22;
+    --tile: #30262c;
+    --rule: #463840;
+    --wire: #6b5762;
+    --butter: #5e4a1a;
+    --caramel: #e2ab4f;
+  }
 }
 
 html, body { background: var(--cream) }

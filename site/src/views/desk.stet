@@ -2,19 +2,43 @@
 import ../progress
 import ../rules/casebook { CaseNumber }
 import ../rules/game { Game, Move }
+import ../rules/orders { Order }
 import ./board { Board }
+import ./brief { Brief }
+import ./notebook { Notebook }
+import ./options { Options }
 import ./run_bar { RunBar }
 
 pub view Desk(number: CaseNumber) {
   live hidden = Frozen.of(casebook.open(number))
   live moves = progress.moves(number)
   live played = game.replay(@hidden, @moves)
-  var draft = first_draft(@played)
+  var draft = as_draft(first_order(@played))
 
-  fn play(move: Move) { progress.play(number, @hidden, move) }
+  fn show_order(order: Order) {
+    @draft = as_draft(order)
+    Window.scroll_into_view("sheet")
+  }
+
+  // Some moves run an order that the player didn't type, and the sheet then changes to show it.
+  fn play(move: Move) {
+    count_before = @played.orders.size
+    progress.play(number, @hidden, move)
+    if move is not :try_order(_) and @played.orders.get(count_before) is some(order) {
+      show_order(order)
+    }
+  }
 
   <main>
+    <section class="panel hero">
+      <div class="words">
+        <p class="eyebrow">"Case {number} · {@hidden.sheet.title}"</p>
+        <h1>{brief.title(number)}</h1>
+        <Brief number={number} hidden={@hidden}/>
+      </div>
+    </section>
     <form
+      id="sheet"
       class="panel"
       aria-label="Trial order"
       on.submit={play(:try_order(@draft.filter_map(amount => amount)))}
@@ -22,12 +46,17 @@ pub view Desk(number: CaseNumber) {
       <Board played={@played} draft={edit @draft}/>
       <RunBar played={@played} draft={@draft}/>
     </form>
+    <div class="below">
+      <Notebook played={@played} on.pick={show_order(value)}/>
+      <Options played={@played} on.move={play(value)}/>
+    </div>
   </main>
 }
 
 // A player who comes back finds their last order, and a new one finds a small order.
-fn first_draft(played: Game) -> List<Int?> {
-  small =
-    played.puzzle.sheet.limits().map(limits => limits.least + (limits.most - limits.least) / 4)
-  (played.orders.last() else small).map(amount => some(amount))
+fn first_order(played: Game) -> Order {
+  limits = played.puzzle.sheet.limits()
+  played.orders.last() else limits.map(range => range.least + (range.most - range.least) / 4)
 }
+
+fn as_draft(order: Order) -> List<Int?> { order.map(amount => some(amount)) }

@@ -58,7 +58,7 @@
   margin: 0.15rem -0.3rem -0.3rem;
   padding: 0.25rem 0.5rem;
   border-radius: 8px;
-  background: light-dark(#3b2a30, #130e11);
+  background: #43313a;
   color: #f3e6da;
 }
 

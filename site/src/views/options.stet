@@ -1,0 +1,28 @@
+// The ways forward for a player who's stuck.
+import ../rules/game { Game, Move }
+import ./coins { Coins }
+
+pub view Options(played: Game, on.move: Move) {
+  live slip_refusal = played.refusal(:find_slip)
+
+  <section class="panel options">
+    <h2>"Stuck?"</h2>
+    <div>
+      <button
+        aria-label="Find the lost slip"
+        disabled={@slip_refusal is not none}
+        on.click={on.move(:find_slip)}
+      >
+        "Find the lost slip"
+        <Coins count={game.slip_price}/>
+      </button>
+      <p>
+        match @slip_refusal {
+          some(:already_tried) => "The order on the slip is already in your notebook."
+          some(:too_dear) => "You haven't enough coins left."
+          else => "Runs the order that was complained about. It's sure to come out wrong."
+        }
+      </p>
+    </div>
+  </section>
+}
