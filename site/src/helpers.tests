@@ -11,3 +11,9 @@ pub fn run_order(tab: BrowserTab, cupcakes: Int, cakes: Int) {
 pub fn purse(tab: BrowserTab) -> Text { tab.texts(css(".purse .coins")).join("") }
 
 pub fn status(tab: BrowserTab) -> Text { tab.texts(css(".run-bar p")).join("") }
+
+pub fn accuse(tab: BrowserTab, cell: Str, text: Str) {
+  tab.click("Examine {cell}")
+  tab.type("What does it really say?", text)
+  tab.click("Accuse {cell}")
+}

@@ -6,13 +6,15 @@ import ./rules/sheet { Cell, Sheet }
 // A spreadsheet shows this for a number that's out of range.
 const out_of_range = "#NUM!"
 
+pub fn number(value: Value) -> Text { value?.with_commas() else out_of_range }
+
 pub fn amount(cell: Cell, value: Value) -> Text {
-  number = value else return out_of_range
+  if value is none { return out_of_range }
   match cell.unit {
-    :count(one, many) => "{number.with_commas()} {if number == 1 { one } else { many }}"
-    :dollars => "${number.with_commas()}"
-    :grams => "{number.with_commas()} g"
-    :percent => "{number}%"
+    :count(one, many) => "{number(value)} {if value == 1 { one } else { many }}"
+    :dollars => "${number(value)}"
+    :grams => "{number(value)} g"
+    :percent => "{number(value)}%"
   }
 }
 

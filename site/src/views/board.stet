@@ -7,7 +7,7 @@ import ./formula_cell { FormulaCell }
 import ./wires { Wires }
 
 // A field that's blank, or doesn't hold a whole number, is none in `draft`.
-pub view Board(played: Game, edit draft: List<Int?>) {
+pub view Board(played: Game, edit draft: List<Int?>, on.examine: Size) {
   var pointed_at: Size? = none
   live typed = @draft.filter_map(amount => amount)
   live order: List<Int>? = if played.puzzle.sheet.is_legal(@typed) { @typed } else { none }
@@ -42,7 +42,12 @@ pub view Board(played: Game, edit draft: List<Int?>) {
                   limits={limits}
                   amount={edit @draft[at]}
                 />
-                :formula(_) => <FormulaCell played={played} at={at} order={@order}/>
+                :formula(_) => <FormulaCell
+                  played={played}
+                  at={at}
+                  order={@order}
+                  on.examine={on.examine(at)}
+                />
               }
             </div>
           }

@@ -5,6 +5,7 @@ import ../rules/game { Game, Move }
 import ../rules/orders { Order }
 import ./board { Board }
 import ./brief { Brief }
+import ./cell_file { CellFile }
 import ./notebook { Notebook }
 import ./options { Options }
 import ./run_bar { RunBar }
@@ -14,6 +15,10 @@ pub view Desk(number: CaseNumber) {
   live moves = progress.moves(number)
   live played = game.replay(@hidden, @moves)
   var draft = as_draft(first_order(@played))
+  var examined: Size? = none
+
+  // What's been typed into each cell's accusation, which starts as what the cell should say.
+  var guesses: List<Text> = @hidden.sheet.cells.map(cell => cell.formula()?.text() else "")
 
   fn show_order(order: Order) {
     @draft = as_draft(order)
@@ -43,13 +48,23 @@ pub view Desk(number: CaseNumber) {
       aria-label="Trial order"
       on.submit={play(:try_order(@draft.filter_map(amount => amount)))}
     >
-      <Board played={@played} draft={edit @draft}/>
+      <Board played={@played} draft={edit @draft} on.examine={@examined = value}/>
       <RunBar played={@played} draft={@draft}/>
     </form>
     <div class="below">
       <Notebook played={@played} on.pick={show_order(value)}/>
       <Options played={@played} on.move={play(value)}/>
     </div>
+    if @examined is some(at) {
+      // allow(old-index): a sheet's cells never move.
+      <CellFile
+        played={@played}
+        at={at}
+        guess={edit @guesses[at]}
+        on.move={play(value)}
+        on.close={@examined = none}
+      />
+    }
   </main>
 }
 

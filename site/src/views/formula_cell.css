@@ -75,3 +75,7 @@
 @media (prefers-reduced-motion: reduce) {
   .readout.wrong { animation: none }
 }
+
+/* The button covers its whole cell. */
+.examine { position: absolute; inset: -1.5px; width: auto; height: auto; border-radius: 12px; background: none; cursor: pointer }
+.cell:has(.examine:hover) { border-color: var(--primary-text); box-shadow: 0 3px 12px rgb(90 40 30 / 14%) }

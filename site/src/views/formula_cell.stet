@@ -8,14 +8,14 @@ import ../wording
 import ./formula_text { FormulaText }
 
 // `order` is the one that's typed in, or none while that isn't legal.
-pub view FormulaCell(played: Game, at: Size, order: List<Int>?) {
+pub view FormulaCell(played: Game, at: Size, order: List<Int>?, on.examine) {
   live suspicion = played.suspicion(at)
   live values: List<Value>? = order.map(amounts => played.puzzle.sheet.run(amounts))
 
   cell = played.puzzle.sheet.cells[at]
   own = cell.formula() else return
 
-  <div class="cell" class.cleared={@suspicion.is_cleared()} data-cell={at}>
+  <div class="cell" class.cleared={@suspicion.is_cleared()}>
     <div class="heading">
       <b>{cell.name}</b>
       <span class="should">
@@ -30,6 +30,12 @@ pub view FormulaCell(played: Game, at: Size, order: List<Int>?) {
       <Readout played={played} at={at} order={order}/>
     }
     <Tag suspicion={@suspicion}/>
+    <button
+      type="button"
+      class="plain examine"
+      aria-label="Examine {cell.name}"
+      on.click={on.examine()}
+    ></button>
   </div>
 }
 

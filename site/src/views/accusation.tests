@@ -1,0 +1,85 @@
+import test_tabs { BrowserTab, css, open_tab }
+import ../helpers { accuse, purse, run_order }
+
+with test_tabs
+
+const field = "What does it really say?"
+
+fn advice_on(tab: BrowserTab) -> Text { tab.texts(css("#advice")).join("") }
+
+test "a guess is checked against each trial as it's typed, for free" {
+  tab = open_tab("/?case=2")
+  run_order(tab, 1, 0)
+  run_order(tab, 0, 7)
+  tab.click("Examine packing")
+  expect tab.value(field) == "MAX(boxes, 3)" and tab.is_disabled("Accuse packing")
+  expect tab.texts(css(".reads")) == ["boxes 7", "boxes 1"]
+
+  tab.type(field, "MAX(boxes, 4)")
+  expect tab.texts(css(".gives")) == ["$7", "$4"]
+  expect tab.texts(css(".yours")) == ["✓ 16 bags, $102", "✗ 1 bag, $6"]
+  expect tab.texts(css(".locked")) == ["16 bags, $102", "1 bag, $7"]
+  expect tab.is_disabled("Accuse packing")
+
+  tab.type(field, "MAX(boxes, 5")
+  expect advice_on(tab) == "The formula stops where it needs “)”."
+  tab.press("enter")
+  tab.type(field, "MAX(boxes, 5)")
+  expect advice_on(tab) == "That fits every result so far. If you're wrong, the fine is 5 coins."
+  expect purse(tab) == "18 coins"
+}
+
+test "a wrong accusation is fined once, and the order that disproves it is shown" {
+  tab = open_tab("/?case=2")
+  accuse(tab, "packing", "MAX(boxes, 4)")
+  tab.press_in(field, "enter")
+  expect advice_on(tab)
+    == "Wrong, and it cost you 5 coins. The baker ran 0 cupcakes, 0 cakes, and got other totals than yours."
+  tab.click("Close")
+  expect purse(tab) == "15 coins" and tab.value("cupcakes") == "0"
+  expect tab.texts(css(".outcome")) == ["1 bag", "$5, not $3"]
+}
+
+test "a wrong accusation that clears its own cell is still explained" {
+  tab = open_tab("/?case=2")
+  accuse(tab, "batter", "cupcakes * 21 + cakes * 150")
+  expect tab.has_text(css(".standing"), "Cleared.")
+  expect advice_on(tab).starts_with("Wrong, and it cost you 5 coins.")
+  expect tab.is_disabled("Accuse batter")
+}
+
+test "a half-typed guess is still there when its cell is opened again" {
+  tab = open_tab("/?case=2")
+  tab.click("Examine packing")
+  tab.type(field, "MAX(bo")
+  tab.press("escape")
+  tab.click("Examine price")
+  expect tab.value(field) == "cupcakes * 2 + cakes * 15"
+  tab.click("Close")
+  tab.click("Examine packing")
+  expect tab.value(field) == "MAX(bo"
+}
+
+test "a cleared cell can't be accused, and a total can't be peeked at" {
+  tab = open_tab("/?case=2")
+  run_order(tab, 1, 0)
+  tab.click("Examine bill")
+  expect tab.texts(css(".standing"))
+    == ["Cleared. None of its 8 possible typos explains your results."]
+  expect not tab.is_visible(field) and not tab.is_visible("Peek")
+}
+
+test "the one peek shows a middle cell for every trial, and counts as a result" {
+  tab = open_tab("/?case=2")
+  run_order(tab, 1, 0)
+  tab.click("Examine price")
+  tab.click("Peek")
+  tab.click("Close")
+  expect purse(tab) == "16 coins"
+  expect tab.texts(css(".cell:not(.cleared) .heading b")) == ["packing"]
+  run_order(tab, 0, 7)
+  expect tab.texts(css(".readout b")) == ["$105", "16 bags", "$102"]
+  expect tab.texts(css(".outcome")) == ["$105", "16 bags", "$102", "$2", "1 bag", "$7, not $5"]
+  tab.click("Examine packing")
+  expect tab.is_visible(field) and not tab.is_visible("Peek")
+}

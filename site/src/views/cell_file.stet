@@ -1,0 +1,73 @@
+// The dialog for one cell, where the player can peek at it or accuse it.
+import icons { Icon }
+import widgets/dialog
+import ../rules/game { Game, Move }
+import ../wording
+import ./accusation { Accusation }
+import ./coins { Coins }
+import ./formula_text { FormulaText }
+
+pub view CellFile(played: Game, at: Size, edit guess: Text, on.move: Move, on.close) {
+  live suspicion = played.suspicion(at)
+
+  cell = played.puzzle.sheet.cells[at]
+  own = cell.formula() else return
+
+  <dialog.Dialog class="cell-file" aria-label="The {cell.name} cell" on.close={on.close()}>
+    <div class="contents">
+      <div class="top">
+        <hgroup>
+          <h2><small>{wording.address(cell)}</small>{cell.name}</h2>
+          <p>{cell.about}</p>
+        </hgroup>
+        <button class="ghost icon" aria-label="Close" on.click={on.close()}>
+          <Icon name={icons.x}/>
+        </button>
+      </div>
+      <div>
+        <b>"It should say"</b>
+        <div class="intended"><FormulaText shown={own} marked={@suspicion.doubted_tokens()}/></div>
+        <p class="standing">
+          if @suspicion.is_cleared() {
+            "Cleared. None of its {@suspicion.allowed_count} possible typos explains your results."
+          } else {
+            "{@suspicion.left.size} of its {@suspicion.allowed_count} possible typos could explain your results so far. The marks show where."
+          }
+        </p>
+      </div>
+      // A wrong accusation can clear its own cell, and the player still has to be told of the fine.
+      if not @suspicion.is_cleared() or played.misses.any(miss => miss.guess.cell == at) {
+        <Accusation
+          played={played}
+          at={at}
+          guess={edit @guess}
+          on.accuse={on.move(:accuse(at, @guess))}
+        />
+      }
+      if played.puzzle.sheet.is_middle(at) {
+        <Peek played={played} at={at} on.peek={on.move(:peek(at))}/>
+      }
+    </div>
+  </dialog.Dialog>
+}
+
+view Peek(played: Game, at: Size, on.peek) {
+  <div class="peek">
+    <Icon name={icons.eye}/>
+    if played.peeked is some(peeked) {
+      <p>
+        "You've spent your peek on {played.puzzle.sheet.cells[peeked].name}. Its values are on the sheet and in the notebook."
+      </p>
+    } else {
+      <p>"See this cell's value in the locked copy, for every trial. You get one peek a case."</p>
+      <button
+        aria-label="Peek"
+        disabled={played.refusal(:peek(at)) is not none}
+        on.click={on.peek()}
+      >
+        "Peek"
+        <Coins count={game.peek_price}/>
+      </button>
+    }
+  </div>
+}
