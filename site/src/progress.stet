@@ -22,7 +22,12 @@ pub fn play(number: CaseNumber, hidden: Frozen<Puzzle>, move: Move) {
     if played.refusal(move) is none {
       played.play(move)
       attempt.moves.push(move)
-      attempt.stars = played.stars()
+      attempt.stars = max(attempt.stars, played.stars())
     }
   })
+}
+
+// The best stars so far are kept.
+pub fn restart(number: CaseNumber) {
+  @saved.change(progress => progress.attempts.get_or_insert(number, Attempt {}).moves.clear())
 }

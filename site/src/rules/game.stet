@@ -56,6 +56,8 @@ pub type Game {
 
 pub fn Game.new(hidden: Frozen<Puzzle>) -> Game { Game { puzzle: hidden } }
 
+pub fn Game.is_over(self) -> Bool { @outcome != :open }
+
 pub fn Game.is_visible(self, cell: Int) -> Bool { @puzzle.sheet.is_total(cell) or cell == @peeked }
 
 // All that the player has seen of the locked copy.
@@ -88,9 +90,14 @@ fn Game.observe(self, order: Order) -> Trial {
   Trial { order, readings }
 }
 
-// What the locked copy showed in this cell for this order, if the player has seen that.
-pub fn Game.reading(self, order: Order, cell: Int) -> Reading? {
-  claim if result is not none { @orders.has(order) and @is_visible(cell) }
+// What the locked copy showed in this cell for this order, if the player has seen that. Once the
+// game is over, they may see anything.
+pub fn Game.reading(self, order: Order, cell: Size) -> Reading? {
+  claim if result is not none and not @is_over() { @orders.has(order) and @is_visible(cell) }
+
+  if @is_over() {
+    return Reading { cell, value: @puzzle.sheet.run_with(@puzzle.planted.change, order)[cell] }
+  }
 
   if @orders.has(order) { @observe(order).reading(cell) } else { none }
 }
@@ -116,7 +123,7 @@ pub table price(move: Move) -> Int {
 
 // Says why this move can't be made, or gives none if it can. Asking costs nothing.
 pub fn Game.refusal(self, move: Move) -> Refusal? {
-  if @outcome != :open { return :over }
+  if @is_over() { return :over }
 
   problem: Refusal? = match move {
     :try_order(order) => @order_refusal(order)

@@ -12,10 +12,11 @@ main { display: grid; grid-template-columns: minmax(0, 1fr); gap: 0.875rem }
   text-transform: uppercase;
 }
 
-h1 { margin: 0; font-size: 2rem; line-height: 1.1 }
+h1 { margin: 0; font-size: 2rem; line-height: 1.1; outline: none; scroll-margin-top: 10rem }
 
 form { display: block; max-width: none }
 
+.below > :global(:only-child) { grid-column: 1 / -1 }
 .below { display: grid; grid-template-columns: minmax(0, 1fr) 20rem; gap: 0.875rem }
 
 @media (max-width: 62rem) {

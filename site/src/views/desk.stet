@@ -6,6 +6,7 @@ import ../rules/orders { Order }
 import ./board { Board }
 import ./brief { Brief }
 import ./cell_file { CellFile }
+import ./ending { Ending }
 import ./notebook { Notebook }
 import ./options { Options }
 import ./run_bar { RunBar }
@@ -34,12 +35,25 @@ pub view Desk(number: CaseNumber) {
     }
   }
 
+  // The game may also be ended by another tab.
+  task show_ending {
+    run while @played.is_over()
+
+    @examined = none
+    await next_draw()
+    Window.focus("title")
+  }
+
   <main>
     <section class="panel hero">
       <div class="words">
         <p class="eyebrow">"Case {number} · {@hidden.sheet.title}"</p>
-        <h1>{brief.title(number)}</h1>
-        <Brief number={number} hidden={@hidden}/>
+        <h1 id="title" tabindex="-1">{brief.title(number)}</h1>
+        if @played.is_over() {
+          <Ending number={number} played={@played} on.restart={progress.restart(number)}/>
+        } else {
+          <Brief number={number} hidden={@hidden}/>
+        }
       </div>
     </section>
     <form
@@ -53,7 +67,7 @@ pub view Desk(number: CaseNumber) {
     </form>
     <div class="below">
       <Notebook played={@played} on.pick={show_order(value)}/>
-      <Options played={@played} on.move={play(value)}/>
+      if not @played.is_over() { <Options played={@played} on.move={play(value)}/> }
     </div>
     if @examined is some(at) {
       // allow(old-index): a sheet's cells never move.

@@ -79,3 +79,6 @@
 /* The button covers its whole cell. */
 .examine { position: absolute; inset: -1.5px; width: auto; height: auto; border-radius: 12px; background: none; cursor: pointer }
 .cell:has(.examine:hover) { border-color: var(--primary-text); box-shadow: 0 3px 12px rgb(90 40 30 / 14%) }
+
+.culprit { border-color: var(--destructive); box-shadow: 0 0 0 4px var(--destructive-soft) }
+.culprit .tag { background: #b3261e; color: #fff }

@@ -15,27 +15,45 @@ pub view FormulaCell(played: Game, at: Size, order: List<Int>?, on.examine) {
   cell = played.puzzle.sheet.cells[at]
   own = cell.formula() else return
 
-  <div class="cell" class.cleared={@suspicion.is_cleared()}>
+  typo = played.puzzle.planted
+  is_culprit = played.is_over() and typo.change.cell == at
+
+  <div
+    class="cell"
+    class.cleared={not played.is_over() and @suspicion.is_cleared()}
+    class.culprit={is_culprit}
+  >
     <div class="heading">
       <b>{cell.name}</b>
       <span class="should">
         if @values is some(values) { {wording.amount(cell, values[at])} } else { "–" }
       </span>
     </div>
-    <div class="formula"><FormulaText shown={own} marked={@suspicion.doubted_tokens()}/></div>
+    <div class="formula">
+      if is_culprit {
+        <FormulaText shown={typo.change.formula} marked={[typo.position]}/>
+      } else if played.is_over() {
+        <FormulaText shown={own}/>
+      } else {
+        <FormulaText shown={own} marked={@suspicion.doubted_tokens()}/>
+      }
+    </div>
     if @values is some(values) {
       <Lamps lamps={switches.in_formula(own.expression, values)}/>
     }
-    if played.is_visible(at) {
+    if played.is_visible(at) or played.is_over() {
       <Readout played={played} at={at} order={order}/>
     }
-    <Tag suspicion={@suspicion}/>
-    <button
-      type="button"
-      class="plain examine"
-      aria-label="Examine {cell.name}"
-      on.click={on.examine()}
-    ></button>
+    if is_culprit { <span class="tag">"The typo"</span> }
+    if not played.is_over() {
+      <Tag suspicion={@suspicion}/>
+      <button
+        type="button"
+        class="plain examine"
+        aria-label="Examine {cell.name}"
+        on.click={on.examine()}
+      ></button>
+    }
   </div>
 }
 

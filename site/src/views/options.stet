@@ -1,4 +1,5 @@
 // The ways forward for a player who's stuck.
+import widgets/dialog
 import ../rules/game { Game, Move }
 import ./coins { Coins }
 
@@ -24,5 +25,21 @@ pub view Options(played: Game, on.move: Move) {
         }
       </p>
     </div>
+    <div>
+      <button on.click={if await is_sure() { await on.move(:give_up) }}>
+        "Give up"
+      </button>
+      <p>"Shows the typo, and unlocks the sheet."</p>
+    </div>
+    <dialog.ConfirmDialog/>
   </section>
+}
+
+fn is_sure() -> Bool {
+  await dialog.confirm(
+    "Give up on this case?",
+    detail: "You'll see the typo, and earn no stars.",
+    accept: "Show me",
+    decline: "Keep looking",
+  )
 }

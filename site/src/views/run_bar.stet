@@ -18,13 +18,14 @@ pub view RunBar(played: Game, draft: List<Int?>) {
       <Coins count={game.trial_price}/>
     </button>
     <p role="status">
-      if @tried_as is some(index) {
+      if played.is_over() {
+        "The sheet is unlocked. Change the order, and watch the typo spread."
+      } else if @tried_as is some(index) {
         <Result played={played} index={index}/>
       } else {
         match @refusal {
           some(:illegal_order) => "{limits_reminder(played.puzzle.sheet, draft)}"
           some(:too_dear) => "Your purse is empty, but you can still accuse a cell."
-          some(:over) => "The sheet is unlocked. Try any order, and watch the typo spread."
           else => {
             if played.orders.is_empty() {
               "The cells show what this order should give. Run it to see what the locked copy says."

@@ -1,0 +1,34 @@
+// How a case came out, and what the faulty cell really said.
+import ../rules/casebook { CaseNumber }
+import ../rules/game { Game }
+import ./formula_text { FormulaText }
+import ./stars { Stars }
+
+pub view Ending(number: CaseNumber, played: Game, on.restart) {
+  typo = played.puzzle.planted
+  cell = played.puzzle.sheet.cells[typo.change.cell]
+  own = cell.formula() else return
+
+  <p class="result">
+    if played.outcome == :solved { <Stars count={played.stars()}/> }
+    <span>{summary(played)} " The typo was in " <b>{cell.name}</b> "."</span>
+  </p>
+  <dl>
+    <dt>"Should say"</dt>
+    <dd><FormulaText shown={own} marked={[typo.position]}/></dd>
+    <dt>"Really says"</dt>
+    <dd><FormulaText shown={typo.change.formula} marked={[typo.position]}/></dd>
+  </dl>
+  <div class="row">
+    <a class="button primary" href="?case={number % casebook.last_case + 1}">"Next case"</a>
+    <button on.click={on.restart()}>"Play again"</button>
+  </div>
+}
+
+fn summary(played: Game) -> Text {
+  match played.outcome {
+    :solved => "Solved, with {played.coins.with_noun("coin", "coins")} left."
+    :out_of_coins => "That was wrong, and you couldn't pay the fine."
+    :gave_up | :open => "You gave up."
+  }
+}

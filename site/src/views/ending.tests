@@ -1,0 +1,61 @@
+import test_tabs { css, open_tab }
+import ../helpers { accuse, purse, run_order }
+
+with test_tabs
+
+test "naming the typo solves the case, however it's spelled" {
+  tab = open_tab("/?case=3")
+  run_order(tab, 30, 0)
+  accuse(tab, "discount", "if(price>=61, rounddown(price/10), 0)")
+  expect tab.texts(css(".result")) == ["Solved, with 19 coins left. The typo was in discount."]
+  expect tab.attribute(css(".result .stars"), "aria-label") == "3 of 3 stars"
+  expect tab.texts(css(".hero dd"))
+    == ["IF(price >= 60, ROUNDDOWN(price / 10), 0)", "IF(price > 60, ROUNDDOWN(price / 10), 0)"]
+  expect tab.count(css("dialog")) == 0
+  tab.click("Next case")
+  expect tab.texts(css("h1")) == ["The Lighthouse Party"] and purse(tab) == "20 coins"
+}
+
+test "a finished case unlocks every cell, for any order, and takes no more moves" {
+  tab = open_tab("/?case=2")
+  accuse(tab, "packing", "MAX(boxes, 5)")
+  tab.type("cupcakes", "1")
+  tab.type("cakes", "0")
+  expect tab.texts(css(".readout b")) == ["20 g", "$2", "1 box", "100 g", "$0", "$5", "1 bag", "$7"]
+  expect tab.texts(css(".readout.wrong b")) == ["$5", "$7"]
+  expect tab.texts(css(".culprit .heading b")) == ["packing"]
+  expect tab.is_disabled("Run this order") and not tab.is_visible("Examine price")
+}
+
+test "giving up asks first, and playing again starts afresh" {
+  tab = open_tab("/?case=2")
+  run_order(tab, 1, 0)
+  tab.click("Give up")
+  tab.click("Keep looking")
+  expect tab.count(css(".result")) == 0
+  tab.click("Give up")
+  tab.click("Show me")
+  expect tab.texts(css(".result")) == ["You gave up. The typo was in packing."]
+  tab.click("Play again")
+  expect purse(tab) == "20 coins" and tab.texts(css(".readout b")) == ["?", "?"]
+}
+
+test "a fine that can't be paid loses the case, after a warning" {
+  tab = open_tab("/?case=2")
+  for cupcakes in 0..16 { run_order(tab, cupcakes, 8) }
+  tab.click("Examine packing")
+  tab.type("What does it really say?", "MAX(boxes, 4)")
+  expect tab.has_text(css("#advice"), "you can't pay the fine and the case is lost")
+  tab.click("Accuse packing")
+  expect tab.has_text(css(".result"), "That was wrong, and you couldn't pay the fine.")
+  expect purse(tab) == "0 coins"
+}
+
+test "a case that's solved in another tab closes the dialog in this one" {
+  (first, second) = (open_tab("/?case=2"), open_tab("/?case=2"))
+  first.click("Examine price")
+  accuse(second, "packing", "MAX(boxes, 5)")
+  expect first.count(css("dialog")) == 0 and first.count(css(".result")) == 1
+  first.click("Play again")
+  expect first.count(css("dialog")) == 0
+}
