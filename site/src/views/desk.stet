@@ -10,6 +10,7 @@ import ./ending { Ending }
 import ./notebook { Notebook }
 import ./options { Options }
 import ./run_bar { RunBar }
+import ./scene { Scene }
 
 pub view Desk(number: CaseNumber) {
   live hidden = Frozen.of(casebook.open(number))
@@ -46,6 +47,7 @@ pub view Desk(number: CaseNumber) {
 
   <main>
     <section class="panel hero">
+      <Scene played={@played}/>
       <div class="words">
         <p class="eyebrow">"Case {number} · {@hidden.sheet.title}"</p>
         <h1 id="title" tabindex="-1">{brief.title(number)}</h1>
