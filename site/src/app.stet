@@ -1,20 +1,38 @@
+import icons { Icon }
 import router
 import site
+import ./progress
 import ./rules/casebook { CaseNumber }
 import ./views/desk { Desk }
+import ./views/help { Help }
+import ./views/shelf { Shelf }
 
 // With this, the built site works from any folder.
 const config = site.Config { base: "./" }
 
+type Overlay = shelf | help
+
 view Page() {
-  live asked = router.query("case")
-  live number: CaseNumber? = if @asked is some(text) {
-    CaseNumber.of(text.to_int() else 0)
+  // This is worked out once, or solving a case would swap it for the next before its ending was
+  // read.
+  var resumed = progress.first_unsolved()
+  var overlay: Overlay? = none
+  live number: CaseNumber? = if router.query("case") is some(text) {
+    case_named(text)
   } else {
-    1
+    @resumed
   }
 
   <div class="page">
+    <header class="masthead">
+      <span class="name">"The Des" <ins>"s"</ins> "ert Sheet Typo"</span>
+      <button class="ghost" on.click={@overlay = :shelf}>
+        <Icon name={icons.library}/>"Cases"
+      </button>
+      <button class="ghost" on.click={@overlay = :help}>
+        <Icon name={icons.book_open}/>"How to play"
+      </button>
+    </header>
     if @number is some(number) {
       <Desk key={number} number={number}/>
     } else {
@@ -23,5 +41,9 @@ view Page() {
         <a class="button primary" href="?case=1">"Go to the first one"</a>
       </main>
     }
+    if @overlay == :shelf { <Shelf current={@number} on.close={@overlay = none}/> }
+    if @overlay == :help { <Help on.close={@overlay = none}/> }
   </div>
 }
+
+fn case_named(text: Str) -> CaseNumber? { CaseNumber.of(try text.to_int()) }

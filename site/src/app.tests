@@ -1,4 +1,5 @@
 import test_tabs { css, open_tab }
+import ./helpers { accuse, run_order }
 
 with test_tabs
 
@@ -28,4 +29,43 @@ test "a link to a case that doesn't exist says so" {
   expect tab.is_visible("There's no such case")
   tab.click("Go to the first one")
   expect tab.is_visible("cupcakes")
+}
+
+test "the list of cases shows the best stars of each, and opens one" {
+  tab = open_tab("/")
+  accuse(tab, "icing", "IF(cakes >= 3, cakes * 4000, 100)")
+  expect tab.texts(css("h1")) == ["A Desert's Worth"]
+  tab.click("Play again")
+  run_order(tab, 1, 0)
+  tab.click("Cases")
+  expect tab.count(css("dialog a")) == 9
+  expect tab.count(css("dialog .earned")) == 3 and tab.count(css("a[aria-current] .earned")) == 3
+  tab.click(css("dialog a span", text: "7. Old Friends"))
+  expect tab.texts(css(".eyebrow")) == ["Case 7 · Hotel account"] and tab.count(css("dialog")) == 0
+  tab.back()
+  expect tab.texts(css("h1")) == ["A Desert's Worth"]
+}
+
+test "a player who comes back starts at the first case that they haven't solved" {
+  tab = open_tab("/")
+  accuse(tab, "icing", "IF(cakes >= 3, cakes * 4000, 100)")
+  expect open_tab("/").texts(css("h1")) == ["Pocket Money"]
+}
+
+test "a surprise is on the sheet that was asked for, and its link gives a friend the same case" {
+  tab = open_tab("/")
+  tab.click("Cases")
+  tab.click("A surprise from the party van")
+  expect tab.has_text(css(".eyebrow"), "Party van")
+  friend = open_tab(tab.address(), browser: "friend")
+  expect friend.texts(css(".complaint")) == tab.texts(css(".complaint"))
+}
+
+test "the help gives the prices and the roundings" {
+  tab = open_tab("/")
+  tab.click("How to play")
+  expect tab.texts(css("dialog dd")) == ["1 coin", "3 coins", "4 coins", "5 coins"]
+  expect tab.has_text(css("dialog"), "with a half going up")
+  tab.press("escape")
+  expect tab.count(css("dialog")) == 0
 }

@@ -31,3 +31,13 @@ pub fn play(number: CaseNumber, hidden: Frozen<Puzzle>, move: Move) {
 pub fn restart(number: CaseNumber) {
   @saved.change(progress => progress.attempts.get_or_insert(number, Attempt {}).moves.clear())
 }
+
+pub fn stars(number: CaseNumber) -> Int { @saved.value.attempts.get(number)?.stars else 0 }
+
+pub fn first_unsolved() -> CaseNumber {
+  for number in 1..casebook.last_case {
+    if stars(number) == 0 { return number }
+  }
+
+  casebook.last_case
+}

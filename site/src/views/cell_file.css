@@ -1,8 +1,6 @@
 .cell-file { width: min(46rem, 100vw - 1rem); max-width: none }
 .contents { display: grid; grid-template-columns: minmax(0, 1fr); gap: 1rem }
 
-.top { display: flex; align-items: start; justify-content: space-between }
-h2 { margin: 0; font-size: 1.6rem }
 h2 small { margin-right: 0.6rem; color: var(--muted-foreground); font: 600 0.9rem var(--font-sans) }
 p { margin: 0 }
 

@@ -5,6 +5,7 @@ import ../rules/game { Game, Move }
 import ../wording
 import ./accusation { Accusation }
 import ./coins { Coins }
+import ./dialog_top { DialogTop }
 import ./formula_text { FormulaText }
 
 pub view CellFile(played: Game, at: Size, edit guess: Text, on.move: Move, on.close) {
@@ -15,15 +16,12 @@ pub view CellFile(played: Game, at: Size, edit guess: Text, on.move: Move, on.cl
 
   <dialog.Dialog class="cell-file" aria-label="The {cell.name} cell" on.close={on.close()}>
     <div class="contents">
-      <div class="top">
+      <DialogTop on.close={on.close()}>
         <hgroup>
           <h2><small>{wording.address(cell)}</small>{cell.name}</h2>
           <p>{cell.about}</p>
         </hgroup>
-        <button class="ghost icon" aria-label="Close" on.click={on.close()}>
-          <Icon name={icons.x}/>
-        </button>
-      </div>
+      </DialogTop>
       <div>
         <b>"It should say"</b>
         <div class="intended"><FormulaText shown={own} marked={@suspicion.doubted_tokens()}/></div>

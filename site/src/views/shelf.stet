@@ -1,0 +1,45 @@
+// The dialog that lists the cases.
+import icons { Icon }
+import router
+import widgets/dialog
+import ../progress
+import ../rules/bakery { Counter }
+import ../rules/casebook { CaseNumber }
+import ./dialog_top { DialogTop }
+import ./stars { Stars }
+
+pub view Shelf(current: CaseNumber?, on.close) {
+  fn open_drawn_case(counter: Counter) {
+    router.push("?case={casebook.drawn_case(counter, Random.below(casebook.last_case))}")
+    on.close()
+  }
+
+  <dialog.Dialog class="shelf" aria-label="Cases" on.close={on.close()}>
+    <DialogTop on.close={on.close()}><h2>"Cases"</h2></DialogTop>
+    <div class="counters">
+      for counter in Counter.all {
+        plan = counter.sheet()
+        <section>
+          <h3>{plan.title} <small>"{plan.formula_cells().size} formulas"</small></h3>
+          for number in 1..=casebook.stories.size if casebook.counter(number) == counter {
+            <a
+              href="?case={number}"
+              aria-current={if number == current { "page" }}
+              on.click={on.close()}
+            >
+              <span>"{number}. {casebook.stories[number - 1].title}"</span>
+              <Stars count={progress.stars(number)}/>
+            </a>
+          }
+          <button
+            aria-label="A surprise from the {plan.title.lower_ascii()}"
+            on.click={open_drawn_case(counter)}
+          >
+            <Icon name={icons.dices}/>
+            "A surprise"
+          </button>
+        </section>
+      }
+    </div>
+  </dialog.Dialog>
+}
