@@ -8,9 +8,14 @@ import ./rules/puzzle { Puzzle }
 // The stars are kept too, so that listing the cases doesn't have to play them all.
 data Attempt is Json { moves: List<Move> = [], stars: Int = 0 }
 
-data Progress is Json { attempts: Map<Int, Attempt> = Map() }
+data Progress is Json { attempts: Map<Int, Attempt> = Map(), shows_marks: Bool = true }
 
 live saved = storage.slot("dessert-sheet-typo", Progress {})
+
+// Turning the marks off makes a harder game.
+pub live shows_marks = @saved.value.shows_marks
+
+pub fn show_marks(is_on: Bool) { @saved.change(progress => progress.shows_marks = is_on) }
 
 pub fn moves(number: CaseNumber) -> List<Move> { @saved.value.attempts.get(number)?.moves else [] }
 

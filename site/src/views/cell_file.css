@@ -7,5 +7,5 @@ p { margin: 0 }
 .intended { margin: 0.3rem 0; padding: 0.5rem 0.75rem; border-radius: var(--radius); background: var(--cream); font-size: 1rem }
 .standing { color: var(--muted-foreground); font-size: 0.8125rem }
 
-.peek { display: flex; align-items: center; gap: 0.75rem; padding-top: 1rem; border-top: 1px solid var(--rule) }
+.peek { display: flex; align-items: center; gap: 0.75rem; padding: 0.6rem 0.75rem; border-radius: var(--radius); background: var(--cream) }
 .peek p { flex: 1 }

@@ -1,6 +1,7 @@
 // The dialog for one cell, where the player can peek at it or accuse it.
 import icons { Icon }
 import widgets/dialog
+import ../progress
 import ../rules/game { Game, Move }
 import ../wording
 import ./accusation { Accusation }
@@ -10,6 +11,7 @@ import ./formula_text { FormulaText }
 
 pub view CellFile(played: Game, at: Size, edit guess: Text, on.move: Move, on.close) {
   live suspicion = played.suspicion(at)
+  live marked: List<Size> = if progress.shows_marks { @suspicion.doubted_tokens() } else { [] }
 
   cell = played.puzzle.sheet.cells[at]
   own = cell.formula() else return
@@ -24,12 +26,12 @@ pub view CellFile(played: Game, at: Size, edit guess: Text, on.move: Move, on.cl
       </DialogTop>
       <div>
         <b>"It should say"</b>
-        <div class="intended"><FormulaText shown={own} marked={@suspicion.doubted_tokens()}/></div>
+        <div class="intended"><FormulaText shown={own} marked={@marked}/></div>
         <p class="standing">
           if @suspicion.is_cleared() {
             "Cleared. None of its {@suspicion.allowed_count} possible typos explains your results."
           } else {
-            "{@suspicion.left.size} of its {@suspicion.allowed_count} possible typos could explain your results so far. The marks show where."
+            "{@suspicion.left.size} of its {@suspicion.allowed_count} possible typos could explain your results so far."
           }
         </p>
       </div>

@@ -11,6 +11,7 @@ import ./notebook { Notebook }
 import ./options { Options }
 import ./run_bar { RunBar }
 import ./scene { Scene }
+import ./sheet_bar { SheetBar }
 
 pub view Desk(number: CaseNumber) {
   live hidden = Frozen.of(casebook.open(number))
@@ -64,6 +65,7 @@ pub view Desk(number: CaseNumber) {
       aria-label="Trial order"
       on.submit={play(:try_order(@draft.filter_map(amount => amount)))}
     >
+      <SheetBar played={@played}/>
       <Board played={@played} draft={edit @draft} on.examine={@examined = value}/>
       <RunBar played={@played} draft={@draft}/>
     </form>

@@ -24,11 +24,30 @@ test "the cells that can't explain a result are cleared, and the rest keep their
   // The bill is $2 too high, so either a cupcake costs $4 or packing costs at least $5.
   expect tab.texts(css(".cell:not(.cleared) .heading b")) == ["price", "packing"]
   expect tab.texts(css(".cell:not(.cleared) .tag")) == ["1 typo fits", "1 typo fits"]
-  expect tab.texts(css("mark")) == ["2", "3"]
+  expect tab.texts(css(".cell mark")) == ["2", "3"]
   expect status(tab)
     == "Trial 1 got bill wrong! It ruled out 314 typos, and cleared batter, boxes, icing, discount, sugar and bill."
   run_order(tab, 0, 5)
   expect status(tab) == "Trial 2 came out right. It ruled out 0 typos."
+}
+
+test "the player is told how many suspects are left" {
+  tab = open_tab("/?case=1")
+  expect tab.texts(css(".sheet-bar b")) == ["8 cells are suspects."]
+  run_order(tab, 13, 3)
+  expect tab.texts(css(".sheet-bar b")) == ["Only icing is still a suspect."]
+}
+
+test "the marks can be turned off, on the sheet and in a cell's dialog" {
+  tab = open_tab("/?case=2")
+  run_order(tab, 1, 0)
+  tab.click("Examine packing")
+  expect tab.texts(css("code mark")) == ["2", "3", "3"]
+  tab.click("Close")
+  tab.click("Mark where a typo still fits")
+  tab.reload()
+  tab.click("Examine packing")
+  expect tab.count(css("code mark")) == 0 and purse(tab) == "19 coins"
 }
 
 test "the same order isn't charged twice" {

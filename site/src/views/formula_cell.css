@@ -14,6 +14,7 @@
 
 .heading { display: flex; flex-wrap: wrap; align-items: baseline; justify-content: space-between; gap: 0 0.5rem }
 .should { font-weight: 600; font-variant-numeric: tabular-nums }
+.cell:has(.readout) .should::before { content: "should be "; color: var(--muted-foreground); font-size: 0.72rem; font-weight: 400 }
 .formula { font-size: 0.78rem }
 
 .lamps { display: flex; flex-wrap: wrap; gap: 0 0.55rem; margin-top: auto; font-size: 0.72rem }

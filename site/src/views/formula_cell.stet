@@ -1,6 +1,7 @@
 // One cell of the board that has a formula.
 import icons { Icon }
-import ../rules/evidence { Reading, Suspicion }
+import ../progress
+import ../rules/evidence { Suspicion }
 import ../rules/expression { Value }
 import ../rules/game { Game }
 import ../rules/switches { Switch }
@@ -32,7 +33,7 @@ pub view FormulaCell(played: Game, at: Size, order: List<Int>?, on.examine) {
     <div class="formula">
       if is_culprit {
         <FormulaText shown={typo.change.formula} marked={[typo.position]}/>
-      } else if played.is_over() {
+      } else if played.is_over() or not progress.shows_marks {
         <FormulaText shown={own}/>
       } else {
         <FormulaText shown={own} marked={@suspicion.doubted_tokens()}/>

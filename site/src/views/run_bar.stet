@@ -19,7 +19,7 @@ pub view RunBar(played: Game, draft: List<Int?>) {
     </button>
     <p role="status">
       if played.is_over() {
-        "The sheet is unlocked. Change the order, and watch the typo spread."
+        "Change the order as you like, and watch the typo spread."
       } else if @tried_as is some(index) {
         <Result played={played} index={index}/>
       } else {

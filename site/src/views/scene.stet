@@ -3,7 +3,7 @@
 import ../rules/game { Game }
 
 // How far the dunes have sunk once only one typo is left, and once the case is solved.
-const nearly_gone = 78.0
+const nearly_gone = 66.0
 const gone = 150.0
 
 pub view Scene(played: Game) {
@@ -55,7 +55,7 @@ fn sunk_by(left: Int, allowed: Int) -> F64 {
 }
 
 expect sunk_by(256, 256) == 0.0 and sunk_by(1, 256) == nearly_gone
-expect sunk_by(16, 256).round() == 39.0
+expect sunk_by(16, 256).round() == 33.0
 
 view Doughnut() {
   <g transform="translate(560 48)">

@@ -8,7 +8,7 @@ test "the dunes sink as the typos are ruled out" with test_tabs {
   expect (tab.attribute(dunes, "style") else "").contains("0px")
   run_order(tab, 1, 0)
   expect tab.texts(css(".tally")) == ["2 of 316 possible typos left"]
-  expect (tab.attribute(dunes, "style") else "").contains(" 69px")
+  expect (tab.attribute(dunes, "style") else "").contains(" 58px")
   accuse(tab, "packing", "MAX(boxes, 5)")
   expect tab.attribute(css(".scene svg"), "aria-label") == "The bakery, swept clean of sugar"
 }
