@@ -1,6 +1,6 @@
 @import "stet/look";
 
-@palette { color: #b8325e; gray: warm }
+@palette { color: #b8325e }
 
 :root {
   --radius: 10px;
@@ -9,6 +9,7 @@
 
   --cream: #fdf6ec;
   --paper: #fffdf9;
+  --background: var(--paper);
   --tile: #ffffff;
   --rule: #ecdcc8;
   --wire: #d2b99c;

@@ -69,3 +69,14 @@ test "the help gives the prices and the roundings" {
   tab.press("escape")
   expect tab.count(css("dialog")) == 0
 }
+
+test "the largest sheet fits a phone and a small laptop, with every cell unlocked" {
+  tab = open_tab("/?case=8")
+  tab.resize(each(360, 1024), 800)
+  tab.type("eclairs", "36")
+  tab.click("Run this order")
+  tab.click("Give up")
+  tab.click("Show me")
+  expect not tab.overflows_horizontally(css("html"))
+  expect not tab.overflows_horizontally(css(".culprit .readout"))
+}

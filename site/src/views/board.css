@@ -26,15 +26,22 @@ input[type=number] { width: 4.5rem; font-size: 1rem; font-weight: 700; text-alig
 input[type=number]:invalid { border-color: var(--destructive); color: var(--destructive) }
 input[type=range] { width: 100%; margin: 0 }
 small { color: var(--muted-foreground); font-size: 0.75rem; line-height: 1.3 }
+.limits { white-space: nowrap }
 
 /* Without room for the wires, the totals come straight after the order. */
 @media (max-width: 62rem) {
   .letters { display: none }
   .grid { display: flex; flex-direction: column; gap: 0.6rem; margin: 0.75rem }
-  .column { grid-auto-rows: auto; grid-template-columns: repeat(auto-fit, minmax(9.5rem, 1fr)); gap: 0.6rem }
+  .column { grid-auto-rows: auto; grid-template-columns: repeat(auto-fit, minmax(9.5rem, 1fr)); gap: 0.9rem 0.6rem }
   .column::before { content: attr(aria-label); grid-column: 1 / -1; color: var(--muted-foreground); font-size: 0.8125rem }
-  .column:not(.order, .totals) + .column:not(.totals)::before { content: none }
   .order, .totals { order: -1 }
   .slot { margin: 0 }
   .order .slot, .totals .slot { align-self: stretch }
+}
+
+@media (max-width: 34rem) {
+  .column { grid-template-columns: minmax(0, 1fr) }
+  .order { gap: 0.4rem }
+  .input-cell { grid-template-columns: 10rem minmax(0, 1fr); align-items: center; gap: 0.1rem 0.75rem }
+  small { grid-column: 1 / -1 }
 }

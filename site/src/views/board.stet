@@ -28,7 +28,7 @@ pub view Board(played: Game, edit draft: List<Int?>, on.examine: Size) {
           class.totals={column == plan.last_column()}
           class.order={column == 0}
           role="group"
-          aria-label={heading(plan, column)}
+          aria-label="{wording.column_letter(column)} · {heading(plan, column)}"
         >
           for at in plan.cells_in(column) {
             <div
@@ -91,6 +91,6 @@ view InputCell(cell: Cell, limits: Limits, edit amount: Int?) {
       value={@slid}
       on.input={@amount = value}
     />
-    <small>"{cell.about} {limits.least} to {limits.most}."</small>
+    <small>"{cell.about} " <span class="limits">"{limits.least} to {limits.most}."</span></small>
   </div>
 }

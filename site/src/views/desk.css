@@ -19,7 +19,10 @@ form { display: block; max-width: none }
 .below > :global(:only-child) { grid-column: 1 / -1 }
 .below { display: grid; grid-template-columns: minmax(0, 1fr) 20rem; gap: 0.875rem }
 
+@media (max-width: 72rem) {
+  .below { grid-template-columns: minmax(0, 1fr) }
+}
+
 @media (max-width: 62rem) {
   .words { width: auto; padding: 1rem }
-  .below { grid-template-columns: minmax(0, 1fr) }
 }

@@ -25,10 +25,13 @@ test "the cells that can't explain a result are cleared, and the rest keep their
   expect tab.texts(css(".cell:not(.cleared) .heading b")) == ["price", "packing"]
   expect tab.texts(css(".cell:not(.cleared) .tag")) == ["1 typo fits", "1 typo fits"]
   expect tab.texts(css(".cell mark")) == ["2", "3"]
-  expect status(tab)
-    == "Trial 1 got bill wrong! It ruled out 314 typos, and cleared batter, boxes, icing, discount, sugar and bill."
+  expect status(tab) == "Trial 1 got bill wrong! It ruled out 314 typos, and cleared 6 cells."
   run_order(tab, 0, 5)
   expect status(tab) == "Trial 2 came out right. It ruled out 0 typos."
+
+  // Two cupcakes would cost $11 if the price were wrong, and they cost $9.
+  run_order(tab, 2, 0)
+  expect status(tab) == "Trial 3 got bill wrong! It ruled out 1 typo, and cleared price."
 }
 
 test "the player is told how many suspects are left" {

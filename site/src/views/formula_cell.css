@@ -54,8 +54,9 @@
 
 .readout {
   display: flex;
+  flex-wrap: wrap;
   align-items: center;
-  gap: 0.3rem;
+  gap: 0 0.3rem;
   margin: 0.15rem -0.3rem -0.3rem;
   padding: 0.25rem 0.5rem;
   border-radius: 8px;
@@ -71,6 +72,11 @@
 @keyframes jolt {
   25% { translate: -4px 0 }
   75% { translate: 4px 0 }
+}
+
+@media (max-width: 34rem) {
+  .cell { min-height: 0 }
+  .formula { font-size: 0.8125rem }
 }
 
 @media (prefers-reduced-motion: reduce) {

@@ -33,7 +33,7 @@ pub view Help(on.close) {
           <li>"A + became - or *, or one of those became +."</li>
           <li>"A comparison became another."</li>
           <li>"MIN and MAX were mixed up, or two roundings were."</li>
-          <li>"A name became that of the cell above or below it."</li>
+          <li>"A name became that of the cell above or below it in its column."</li>
         </ul>
       </section>
       <section>

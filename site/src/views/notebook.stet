@@ -50,7 +50,7 @@ fn columns_for(played: Game) -> List<data_table.Column> {
   [
     data_table.column("number", "Trial", width: 84),
     data_table.column("order", "Order", sortable: false, cell_class: "wrap"),
-  ] + seen.map(name => data_table.column(name, name, has_data: false))
+  ] + seen.map(name => data_table.column(name, name, cell_class: "wrap", has_data: false))
 }
 
 view Outcome(plan: Sheet, trial: Trial, name: Text) {

@@ -53,7 +53,11 @@ view Result(played: Game, index: Size) {
     <b class="danger">"Trial {index + 1} got {wording.names(plan, wrong)} wrong!"</b>
   }
   " It ruled out {found.ruled_out.with_noun("typo", "typos")}"
-  if found.cleared.is_empty() { "." } else { ", and cleared {wording.names(plan, found.cleared)}." }
+  match found.cleared.size {
+    0 => "."
+    1..=3 => ", and cleared {wording.names(plan, found.cleared)}."
+    else => ", and cleared {found.cleared.size} cells."
+  }
 }
 
 fn limits_reminder(plan: Sheet, draft: [Int?]) -> Text {
