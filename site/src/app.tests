@@ -64,7 +64,7 @@ test "a surprise is on the sheet that was asked for, and its link gives a friend
 test "the help gives the prices and the roundings" {
   tab = open_tab("/")
   tab.click("How to play")
-  expect tab.texts(css("dialog dd")) == ["1 coin", "3 coins", "4 coins", "5 coins"]
+  expect tab.texts(css("dialog dd")) == ["1 coin", "2 coins", "6 coins", "7 coins"]
   expect tab.has_text(css("dialog"), "with a half going up")
   tab.press("escape")
   expect tab.count(css("dialog")) == 0

@@ -9,9 +9,11 @@ import ./verdict { Verdict }
 
 pub const fee = 20
 pub const trial_price = 1
-pub const peek_price = 3
-pub const slip_price = 4
-pub const miss_price = 5
+pub const peek_price = 2
+
+// These two each hand over a telling order, so either costs the third star.
+pub const slip_price = 6
+pub const miss_price = 7
 
 pub type Move =
   | try_order(Order)
@@ -203,7 +205,7 @@ pub fn replay(hidden: Frozen<Puzzle>, moves: [Move]) -> Game {
   game
 }
 
-pub const coins_for_three_stars = 14
+pub const coins_for_three_stars = 15
 pub const coins_for_two_stars = 8
 
 pub fn Game.stars(self) -> Int {

@@ -33,7 +33,7 @@ test "an order that's illegal or was already tried is refused" {
 
 test "a peek shows one middle cell, for trials before it and after it" {
   game = after([:try_order([1, 0]), :peek(packing), :try_order([0, 7])])
-  expect game.coins == 15
+  expect game.coins == 16
   expect game.trials().map(trial => trial.reading(packing)?.value) == [5, 7]
   expect game.refusal(:peek(icing)) == :already_peeked
   expect after([]).refusal(:peek(each(0, bill, 99))) == :not_a_middle_cell
@@ -41,7 +41,7 @@ test "a peek shows one middle cell, for trials before it and after it" {
 
 test "the slip runs the order that was complained about, once" {
   game = after([:find_slip, :find_slip])
-  expect game.coins == 16 and game.orders == [game.puzzle.complaint]
+  expect game.coins == 14 and game.orders == [game.puzzle.complaint]
 }
 
 test "the right accusation ends the game, and costs nothing" {
@@ -51,7 +51,7 @@ test "the right accusation ends the game, and costs nothing" {
 
 test "a wrong accusation is fined, and the order that disproves it is run" {
   game = after([:accuse(packing, "MAX(boxes, 4)")])
-  expect game.outcome == :open and game.coins == 15 and game.orders == [[0, 0]]
+  expect game.outcome == :open and game.coins == 13 and game.orders == [[0, 0]]
 }
 
 test "an accusation that's plainly wrong is turned away for free" {
@@ -74,14 +74,14 @@ test "with an empty purse, a player can still accuse" {
 
 test "a fine that can't be paid loses the game" {
   miss = Move.accuse(packing, "MAX(boxes, 4)")
-  paid = after(trials_of_cupcakes(15) + [miss])
+  paid = after(trials_of_cupcakes(13) + [miss])
   expect paid.outcome == :open and paid.coins == 0
-  unpaid = after(trials_of_cupcakes(16) + [miss])
+  unpaid = after(trials_of_cupcakes(14) + [miss])
   expect unpaid.outcome == :out_of_coins and unpaid.coins == 0 and unpaid.stars() == 0
 }
 
 test "the stars follow the coins that are left" {
-  stars = [6, 7, 12, 13].map(
+  stars = [5, 6, 12, 13].map(
     count => after(trials_of_cupcakes(count) + [Move.accuse(packing, truth)]).stars()
   )
   expect stars == [3, 2, 2, 1]

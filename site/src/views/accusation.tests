@@ -25,7 +25,7 @@ test "a guess is checked against each trial as it's typed, for free" {
   expect advice_on(tab) == "The formula stops where it needs “)”."
   tab.press("enter")
   tab.type(field, "MAX(boxes, 5)")
-  expect advice_on(tab) == "That fits every result so far. If you're wrong, the fine is 5 coins."
+  expect advice_on(tab) == "That fits every result so far. If you're wrong, the fine is 7 coins."
   expect purse(tab) == "18 coins"
 }
 
@@ -34,9 +34,9 @@ test "a wrong accusation is fined once, and the order that disproves it is shown
   accuse(tab, "packing", "MAX(boxes, 4)")
   tab.press_in(field, "enter")
   expect advice_on(tab)
-    == "Wrong, and it cost you 5 coins. The baker ran 0 cupcakes, 0 cakes, and got other totals than yours."
+    == "Wrong, and it cost you 7 coins. The baker ran 0 cupcakes, 0 cakes, and got other totals than yours."
   tab.click("Close")
-  expect purse(tab) == "15 coins" and tab.value("cupcakes") == "0"
+  expect purse(tab) == "13 coins" and tab.value("cupcakes") == "0"
   expect tab.texts(css(".outcome")) == ["1 bag", "$5, not $3"]
 }
 
@@ -44,7 +44,7 @@ test "a wrong accusation that clears its own cell is still explained" {
   tab = open_tab("/?case=2")
   accuse(tab, "batter", "cupcakes * 21 + cakes * 150")
   expect tab.has_text(css(".standing"), "Cleared.")
-  expect advice_on(tab).starts_with("Wrong, and it cost you 5 coins.")
+  expect advice_on(tab).starts_with("Wrong, and it cost you 7 coins.")
   expect tab.is_disabled("Accuse batter")
 }
 
@@ -75,7 +75,7 @@ test "the one peek shows a middle cell for every trial, and counts as a result" 
   tab.click("Examine price")
   tab.click("Peek")
   tab.click("Close")
-  expect purse(tab) == "16 coins"
+  expect purse(tab) == "17 coins"
   expect tab.texts(css(".cell:not(.cleared) .heading b")) == ["packing"]
   run_order(tab, 0, 7)
   expect tab.texts(css(".readout b")) == ["$105", "16 bags", "$102"]

@@ -42,7 +42,7 @@ test "giving up asks first, and playing again starts afresh" {
 
 test "a fine that can't be paid loses the case, after a warning" {
   tab = open_tab("/?case=2")
-  for cupcakes in 0..16 { run_order(tab, cupcakes, 8) }
+  for cupcakes in 0..14 { run_order(tab, cupcakes, 8) }
   tab.click("Examine packing")
   tab.type("What does it really say?", "MAX(boxes, 4)")
   expect tab.has_text(css("#advice"), "you can't pay the fine and the case is lost")

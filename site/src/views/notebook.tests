@@ -20,5 +20,5 @@ test "the lost slip has the order in the complaint" {
   tab.click("Find the lost slip")
   expect (tab.value("cupcakes"), tab.value("cakes")) == ("0", "4")
   expect tab.texts(css(".outcome")) == ["9 bags", "$64, not $58"]
-  expect purse(tab) == "16 coins" and tab.is_disabled("Find the lost slip")
+  expect purse(tab) == "14 coins" and tab.is_disabled("Find the lost slip")
 }
