@@ -1,5 +1,5 @@
 import test_tabs { css, open_tab }
-import ./helpers { accuse, run_order }
+import ./helpers { accuse, purse, run_order }
 
 with test_tabs
 
@@ -79,4 +79,34 @@ test "the largest sheet fits a phone and a small laptop, with every cell unlocke
   tab.click("Show me")
   expect not tab.overflows_horizontally(css("html"))
   expect not tab.overflows_horizontally(css(".culprit .readout"))
+}
+
+test "saved moves that break the rules are skipped" {
+  tab = open_tab("/?case=2")
+  moves =
+    `{"try_order":[99,0]},{"peek":0},{"accuse":[99,"1"]},{"try_order":[1,0]},{"try_order":[1,0]}`
+  tab.store(:local, "dessert-sheet-typo", `{"attempts":[[2,{"moves":[` + moves + `]}]]}`)
+  tab.reload()
+  expect purse(tab) == "19 coins" and tab.texts(css(".outcome")) == ["1 bag", "$7, not $5"]
+}
+
+test "the page starts afresh if what's saved can't be read" {
+  tab = open_tab("/")
+  tab.store(:local, "dessert-sheet-typo", "crumbs")
+  tab.reload()
+  run_order(tab, 1, 0)
+  expect purse(tab) == "19 coins"
+}
+
+test "the game can still be played when nothing can be saved" {
+  tab = open_tab("/")
+  tab.set_storage_full(true)
+  run_order(tab, 1, 0)
+  run_order(tab, 2, 0)
+  expect purse(tab) == "18 coins"
+}
+
+test "clicking and typing at random breaks nothing" {
+  set_time_limit(120s)
+  open_tab(each("/?case=1", "/?case=5")).run_random_steps(80)
 }

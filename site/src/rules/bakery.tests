@@ -33,3 +33,44 @@ test "the middle cells are those between the order and the totals" {
   expect List.filled_by(13, i => i - 1).filter(cell => shop.is_middle(cell)) == [2, 3, 4, 5, 6, 7]
   expect shop.total_cells() == [8, 9]
 }
+
+// These models follow the cells' descriptions, and share no code with the formulas.
+fn up(amount: Int, divisor: Int) -> Int { (amount + divisor - 1) / divisor }
+
+fn plain_shop(cupcakes: Int, cakes: Int) -> (Int, Int) {
+  icing = if cakes < 3 { 100 } else { 400 * cakes }
+  price = 2 * cupcakes + 15 * cakes
+  discount = if price < 60 { 0 } else { price / 10 }
+  (up(20 * cupcakes + 150 * cakes + icing, 250), price - discount + max(3, up(cupcakes, 6) + cakes))
+}
+
+fn plain_party(guests: Int, tiers: Int, miles: Int) -> (Int, Int) {
+  tarts = guests + up(guests, 2)
+  food = 2 * tarts + max(50, 35 * tiers)
+  discount = if food < 200 { 0 } else { (15 * food + 50) / 100 }
+  delivery = if food <= 250 { (3 * (miles - 5)).clamp(8, 30) } else { 0 }
+  (up(240 * up(tarts, 12) + 450 * tiers, 250), food - discount + delivery)
+}
+
+fn plain_hotel(eclairs: Int, pies: Int, notice: Int, years: Int) -> (Int, Int) {
+  price = 3 * eclairs + 14 * pies
+  rush = if notice >= 2 { 0 } else { max(10, (price + 2) / 5) }
+  discount = if price <= 120 { 0 } else { price * [5, 9, 13, 15][years] / 100 }
+  hours = max(2, up(25 * up(eclairs, 8) + 45 * up(pies, 4), 60))
+  van = if price - discount < 150 { 9 } else { 0 }
+  (up(150 * min(4, up(eclairs, 8)) + 180 * pies, 250), price + rush - discount + 8 * hours + van)
+}
+
+test "each sheet's totals match a plain model, for every legal order" {
+  counter = each(Counter.shop, Counter.party, Counter.hotel)
+  plan = counter.sheet()
+  for order in plan.legal_orders() {
+    (sugar, bill) = match counter {
+      :shop => plain_shop(order[0], order[1])
+      :party => plain_party(order[0], order[1], order[2])
+      :hotel => plain_hotel(order[0], order[1], order[2], order[3])
+    }
+
+    expect plan.totals(order) == [sugar, bill]
+  }
+}

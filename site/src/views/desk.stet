@@ -20,8 +20,7 @@ pub view Desk(number: CaseNumber) {
   var draft = as_draft(first_order(@played))
   var examined: Size? = none
 
-  // What's been typed into each cell's accusation, which starts as what the cell should say.
-  var guesses: List<Text> = @hidden.sheet.cells.map(cell => cell.formula()?.text() else "")
+  var guesses = first_guesses(@played)
 
   fn show_order(order: Order) {
     @draft = as_draft(order)
@@ -42,6 +41,7 @@ pub view Desk(number: CaseNumber) {
     run while @played.is_over()
 
     @examined = none
+    @guesses = first_guesses(@played)
     await next_draw()
     Window.focus("title")
   }
@@ -90,6 +90,11 @@ pub view Desk(number: CaseNumber) {
 fn first_order(played: Game) -> Order {
   limits = played.puzzle.sheet.limits()
   played.orders.last() else limits.map(range => range.least + (range.most - range.least) / 4)
+}
+
+// Each cell's accusation starts as what the cell should say, ready to be edited.
+fn first_guesses(played: Game) -> List<Text> {
+  played.puzzle.sheet.cells.map(cell => cell.formula()?.text() else "")
 }
 
 fn as_draft(order: Order) -> List<Int?> { order.map(amount => some(amount)) }

@@ -40,6 +40,14 @@ test "giving up asks first, and playing again starts afresh" {
   expect purse(tab) == "20 coins" and tab.texts(css(".readout b")) == ["?", "?"]
 }
 
+test "playing again doesn't leave the answer typed in" {
+  tab = open_tab("/?case=2")
+  accuse(tab, "packing", "MAX(boxes, 5)")
+  tab.click("Play again")
+  tab.click("Examine packing")
+  expect tab.value("What does it really say?") == "MAX(boxes, 3)"
+}
+
 test "a fine that can't be paid loses the case, after a warning" {
   tab = open_tab("/?case=2")
   for cupcakes in 0..14 { run_order(tab, cupcakes, 8) }
