@@ -19,6 +19,16 @@ test "a drawn case is the same each time, and its complaint exposes its typo" {
     != hidden.sheet.totals(hidden.complaint)
 }
 
+// Shared links and saved games name a case only by its number.
+test "the drawn cases haven't changed" {
+  found = [10, 11, 12].map(number => open(number).planted.change.formula.text())
+  expect found == [
+    "IF(food > 150, 0, MAX(fuel, 8))",
+    "MIN(batches * 250, 600)",
+    "IF(cakes >= 3, cakes * 400, 120)",
+  ]
+}
+
 test "drawn cases use every cell of the shop's sheet" {
   cells = Set.of(List.filled_by(60, roll => open(drawn_case(:shop, roll)).planted.change.cell))
   expect cells.size == bakery.shop.formula_cells().size

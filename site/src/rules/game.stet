@@ -186,6 +186,9 @@ pub fn Game.play(edit self, move: Move) {
 }
 
 fn Game.accuse(edit self, guess: Change) {
+  proved require @outcome == :open
+  claim (@outcome == :solved) == (verdict.judge(@puzzle.value, guess) == :right)
+
   found = verdict.judge(@puzzle.value, guess)
   if found == :right {
     @outcome = :solved

@@ -1,5 +1,5 @@
 import test_tabs { BrowserTab, css, open_tab }
-import ../helpers { accuse, purse, run_order }
+import ../helpers { accuse, purse, run_order, status }
 
 with test_tabs
 
@@ -82,4 +82,17 @@ test "the one peek shows a middle cell for every trial, and counts as a result" 
   expect tab.texts(css(".outcome")) == ["$105", "16 bags", "$102", "$2", "1 bag", "$7, not $5"]
   tab.click("Examine packing")
   expect tab.is_visible(field) and not tab.is_visible("Peek")
+}
+
+test "with an empty purse there are no more trials or peeks, but the case can be solved" {
+  tab = open_tab("/?case=2")
+  for cupcakes in 0..20 { run_order(tab, cupcakes, 8) }
+  tab.type("cakes", "0")
+  expect tab.is_disabled("Run this order") and tab.is_disabled("Find the lost slip")
+  expect status(tab) == "Your purse is empty, but you can still accuse a cell."
+  tab.click("Examine packing")
+  expect tab.has_text(css(".peek"), "more than you have left") and not tab.is_visible("Peek")
+  tab.type(field, "MAX(boxes, 5)")
+  tab.press("enter")
+  expect tab.attribute(css(".result .stars"), "aria-label") == "1 of 3 stars"
 }

@@ -58,13 +58,11 @@ view Peek(played: Game, at: Size, on.peek) {
       <p>
         "You've spent your peek on {played.puzzle.sheet.cells[peeked].name}. Its values are on the sheet and in the notebook."
       </p>
+    } else if played.refusal(:peek(at)) == :too_dear {
+      <p>"A peek costs {game.peek_price} coins, which is more than you have left."</p>
     } else {
       <p>"See this cell's value in the locked copy, for every trial. You get one peek a case."</p>
-      <button
-        aria-label="Peek"
-        disabled={played.refusal(:peek(at)) is not none}
-        on.click={on.peek()}
-      >
+      <button aria-label="Peek" on.click={on.peek()}>
         "Peek"
         <Coins count={game.peek_price}/>
       </button>

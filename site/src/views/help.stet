@@ -20,7 +20,7 @@ pub view Help(on.close) {
       </li>
       <li>
         <b>"Name the cell."</b>
-        " Click it, and type what it really says. Any spelling counts if it gives the same totals for every legal order."
+        " Click it, and type what it really says. Any spelling counts if it fits your results, and gives the same totals for every legal order."
       </li>
     </ol>
     <div class="columns">
