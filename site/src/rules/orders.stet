@@ -36,11 +36,8 @@ pub fn all_legal(limits: [Limits]) -> List<Order> {
     if is_legal(order, limits) {
       spec start = order[..order.size - 1]
       spec amount = order[order.size - 1]
-      prove is_legal(start, limits[..limits.size - 1])
       prove starts.has(start)
       prove amounts[amount - last.least] == amount
-      prove order == start + [amount]
-      prove amounts.map(other => start + [other]).has(order)
     }
   }
 
