@@ -13,6 +13,8 @@ test "a guess is checked against each trial as it's typed, for free" {
   run_order(tab, 0, 7)
   tab.click("Examine packing")
   expect tab.value(field) == "MAX(boxes, 3)" and tab.is_disabled("Accuse packing")
+  expect tab.texts(css(".standing"))
+    == ["1 of its 13 possible typos could explain your results so far."]
   expect tab.texts(css(".reads")) == ["boxes 7", "boxes 1"]
 
   tab.type(field, "MAX(boxes, 4)")

@@ -11,6 +11,7 @@ test "naming the typo solves the case, however it's spelled" {
   expect tab.attribute(css(".result .stars"), "aria-label") == "3 of 3 stars"
   expect tab.texts(css(".hero dd"))
     == ["IF(price >= 60, ROUNDDOWN(price / 10), 0)", "IF(price > 60, ROUNDDOWN(price / 10), 0)"]
+  expect tab.texts(css(".hero mark")) == [">=", ">"]
   expect tab.count(css("dialog")) == 0
   tab.click("Next case")
   expect tab.texts(css("h1")) == ["The Lighthouse Party"] and purse(tab) == "20 coins"
@@ -24,6 +25,7 @@ test "a finished case unlocks every cell, for any order, and takes no more moves
   expect tab.texts(css(".readout b")) == ["20 g", "$2", "1 box", "100 g", "$0", "$5", "1 bag", "$7"]
   expect tab.texts(css(".readout.wrong b")) == ["$5", "$7"]
   expect tab.texts(css(".culprit .heading b")) == ["packing"]
+  expect tab.texts(css(".culprit code")) == ["MAX(boxes, 5)"]
   expect tab.is_disabled("Run this order") and not tab.is_visible("Examine price")
 }
 
