@@ -25,7 +25,7 @@ It's written in Stet, whose pages are experimental, and it has only been tried i
 
 **A typo is planted only if a known legal order exposes it.** That order is the customer's complaint.
 - Proved: in every puzzle, the complaint is a legal order whose totals come out wrong, and the typo is one of the allowed ones.
-- Proved: for each allowed typo in any other cell, some legal order gives different totals, so the faulty cell can be found without a peek.
+- Proved: for each allowed typo in any other cell, some legal order gives different totals, so the totals alone can tell the two apart.
 - These hold because each typo is checked against the legal orders as it's planted, and is turned down if it fails. It's proved that the check misses no legal order. That a case does get a typo is only tested, for the nine stories and some sixty drawn cases.
 
 **A cell is cleared only when none of its allowed typos could explain the results so far.** The help lists the allowed typos.
