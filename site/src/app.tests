@@ -70,6 +70,19 @@ test "the help gives the prices and the roundings" {
   expect tab.count(css("dialog")) == 0
 }
 
+test "the help lists the typos that the model in typos.tests follows" {
+  tab = open_tab("/")
+  tab.click("How to play")
+  expect tab.texts(css("dialog ul li, dialog ul + p")) == [
+    "A digit is wrong, dropped, doubled or swapped with the next, or there's an extra 0 at the end.",
+    "A + became - or *, or one of those became +.",
+    "A comparison became another.",
+    "MIN and MAX were mixed up, or two roundings were.",
+    "A name became that of the cell above or below it in its column.",
+    "The sheet won't take a division by 0, or one like a + b / 2, so no typo makes those.",
+  ]
+}
+
 test "the largest sheet fits a phone and a small laptop, with every cell unlocked" {
   tab = open_tab("/?case=8")
   tab.resize(each(360, 1024), 800)

@@ -15,7 +15,7 @@ test "the hotel's sheet matches sums done by hand" {
 }
 
 test "a sheet with no typo gives whole numbers for every legal order" {
-  plan = each(Counter.shop, Counter.party, Counter.hotel).sheet()
+  plan = each(Counter.all).sheet()
   expect plan.legal_orders().all(order => plan.run(order).all(value => value is not none))
 }
 
@@ -62,7 +62,7 @@ fn plain_hotel(eclairs: Int, pies: Int, notice: Int, years: Int) -> (Int, Int) {
 }
 
 test "each sheet's totals match a plain model, for every legal order" {
-  counter = each(Counter.shop, Counter.party, Counter.hotel)
+  counter = each(Counter.all)
   plan = counter.sheet()
   for order in plan.legal_orders() {
     (sugar, bill) = match counter {

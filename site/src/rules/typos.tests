@@ -1,4 +1,5 @@
 import ./bakery { Counter }
+import ./sheet { Cell }
 
 fn spellings(plan: Sheet, name: Str) -> List<Text> {
   allowed(plan)
@@ -39,7 +40,7 @@ test "a slip that divides by zero isn't allowed" {
 }
 
 test "a typo changes just one token, is listed once, and can be typed back in" {
-  plan = each(Counter.shop, Counter.party, Counter.hotel).sheet()
+  plan = each(Counter.all).sheet()
   var seen = Set<(Size, Text)>()
   for typo in allowed(plan) {
     Change { cell, formula: mistyped } = typo.change
@@ -51,4 +52,86 @@ test "a typo changes just one token, is listed once, and can be typed back in" {
     seen.add((cell, mistyped.text()))
     expect plan.read_change(cell, mistyped.text()) == typo.change
   }
+}
+
+// This model follows the help's list, line by line. It works on a formula's text and does sums on
+// its digits, so it shares neither the tokens, the parser nor the spellings with the real code.
+fn plain_number_slips(number: Int) -> List<Int> {
+  var found: List<Int> = [number * 10], place = 1
+  while place == 1 or place <= number {
+    (above, digit, below) = (number / place / 10, number / place % 10, number % place)
+    for wrong in 0..=9 { found.push(number + (wrong - digit) * place) }
+    if number >= 10 { found.push(above * place + below) }
+    found.push((above * 100 + digit * 11) * place + below)
+    if above > 0 {
+      found.push((above / 10 * 100 + digit * 10 + above % 10) * place + below)
+    }
+
+    place *= 10
+  }
+
+  Set.of(found.filter(other => other != number and other <= 999_999_999)).keys()
+}
+
+const look_alikes: List<List<Text>> = [
+  ["+", "-"],
+  ["+", "*"],
+  [">=", "<=", ">", "<", "="],
+  ["MIN", "MAX"],
+  ["ROUND", "ROUNDUP", "ROUNDDOWN"],
+]
+
+fn plain_slips(cells: [Cell], word: Text) -> List<Text> {
+  if word.to_int() is some(number) { return plain_number_slips(number).map(other => "{other}") }
+  var found = look_alikes.filter(group => group.has(word)).flat_map(group => group)
+  for at in 1..cells.size {
+    (upper, lower) = (cells[at - 1], cells[at])
+    if upper.column != lower.column { continue }
+    if upper.name == word { found.push(lower.name) }
+    if lower.name == word { found.push(upper.name) }
+  }
+
+  found.filter(other => other != word)
+}
+
+// Each typo is its cell's name, the position of the word that slipped, and the whole formula.
+fn plain_typos(plan: Sheet) -> List<(Text, Int, Text)> {
+  var found = List<(Text, Int, Text)>()
+  for cell in plan.cells {
+    own = cell.formula() else continue
+    spaced = own.text().replace("(", " ( ").replace(")", " ) ").replace(",", " , ")
+    words: List<Text> = spaced.words().list().map(word => "{word}")
+    for at, word in words {
+      for slip in plain_slips(plan.cells, word) {
+        is_zero_divisor = slip == "0" and words[at - 1] == "/"
+        is_sum_in_division = slip == "+" and words.get(at + 2) == "/"
+        if is_zero_divisor or is_sum_in_division { continue }
+        found.push((cell.name, at, "{words[..at].join("")}{slip}{words[at + 1..].join("")}"))
+      }
+    }
+  }
+
+  found
+}
+
+test "every number up to four digits slips just as the help says" {
+  for number in 0..=9999 {
+    expect number_slips(number).sorted() == plain_number_slips(number).sorted()
+  }
+}
+
+test "a longer number slips just as the help says" (number: Whole) {
+  expect number_slips(number).sorted() == plain_number_slips(number).sorted()
+}
+
+test "each sheet allows just the typos that the help lists, in every cell" {
+  plan = each(Counter.all).sheet()
+  listed = allowed(plan).map(
+    typo => (
+      plan.cells[typo.change.cell].name,
+      Int(typo.position),
+      typo.change.formula.text().replace(" ", ""),
+    )
+  )
+  expect listed.sorted() == plain_typos(plan).sorted()
 }

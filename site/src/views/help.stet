@@ -35,6 +35,9 @@ pub view Help(on.close) {
           <li>"MIN and MAX were mixed up, or two roundings were."</li>
           <li>"A name became that of the cell above or below it in its column."</li>
         </ul>
+        <p>
+          "The sheet won't take a division by 0, or one like a + b / 2, so no typo makes those."
+        </p>
       </section>
       <section>
         <h3>"Your purse of {game.fee} coins"</h3>
