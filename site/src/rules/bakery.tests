@@ -34,6 +34,16 @@ test "the middle cells are those between the order and the totals" {
   expect shop.total_cells() == [8, 9]
 }
 
+// The game's claims say what's shown in terms of is_total and is_middle.
+test "on every sheet the totals are sugar and bill, and each other formula is a middle cell" {
+  plan = each(Counter.all).sheet()
+  for at, cell in plan.cells {
+    is_total = cell.name == "sugar" or cell.name == "bill"
+    expect plan.is_total(at) == is_total
+    expect plan.is_middle(at) == (cell.content is :formula(_) and not is_total)
+  }
+}
+
 // These models follow the cells' descriptions, and share no code with the formulas.
 fn up(amount: Int, divisor: Int) -> Int { (amount + divisor - 1) / divisor }
 

@@ -62,6 +62,11 @@ pub fn Game.is_over(self) -> Bool { @outcome != :open }
 
 pub fn Game.is_visible(self, cell: Int) -> Bool { @puzzle.sheet.is_total(cell) or cell == @peeked }
 
+// What the locked copy holds in this cell, whether or not the player may see it.
+spec fn Game.true_reading(self, order: Order, cell: Size) -> Reading {
+  Reading { cell, value: @puzzle.sheet.run_with(@puzzle.planted.change, order)[cell] }
+}
+
 // All that the player has seen of the locked copy.
 pub fn Game.trials(self) -> List<Trial> {
   claim result.map(trial => trial.order) == @orders
@@ -75,6 +80,15 @@ pub fn Game.trials(self) -> List<Trial> {
     evidence.explains(@puzzle.sheet, @puzzle.planted.change, trial)
   }
 
+  // Every total is there, and so is the peeked cell, even in a trial from before the peek.
+  claim every trial in result {
+    every cell in 0..@puzzle.sheet.cells.size {
+      if @puzzle.sheet.is_total(cell) or cell == @peeked {
+        trial.reading(cell) == @true_reading(trial.order, cell)
+      }
+    }
+  }
+
   @orders.map(order => @observe(order))
 }
 
@@ -82,6 +96,9 @@ fn Game.observe(self, order: Order) -> Trial {
   claim result.order == order
   claim every reading in result.readings { @is_visible(reading.cell) }
   claim evidence.explains(@puzzle.sheet, @puzzle.planted.change, result)
+  claim every cell in 0..@puzzle.sheet.cells.size {
+    if @is_visible(cell) { result.reading(cell) == @true_reading(order, cell) }
+  }
 
   values = @puzzle.sheet.run_with(@puzzle.planted.change, order)
   var readings = List<Reading>()
@@ -95,7 +112,9 @@ fn Game.observe(self, order: Order) -> Trial {
 // What the locked copy showed in this cell for this order, if the player has seen that. Once the
 // game is over, they may see anything.
 pub fn Game.reading(self, order: Order, cell: Size) -> Reading? {
-  claim if result is not none and not @is_over() { @orders.has(order) and @is_visible(cell) }
+  spec is_paid_for = @orders.has(order) and (@puzzle.sheet.is_total(cell) or cell == @peeked)
+  claim (result is not none) == (@outcome != :open or is_paid_for)
+  claim if result is some(shown) { shown == @true_reading(order, cell) }
 
   if @is_over() {
     return Reading { cell, value: @puzzle.sheet.run_with(@puzzle.planted.change, order)[cell] }

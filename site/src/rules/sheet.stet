@@ -65,6 +65,8 @@ pub fn Sheet.run(self, order: [Int]) -> List<Value> {
 
 // Every cell's value on a copy of the sheet that has this change.
 pub fn Sheet.run_with(self, change: Change, order: [Int]) -> List<Value> {
+  claim result.size == @cells.size
+
   var values = List<Value>()
   for position, cell in @cells {
     if position == change.cell {
