@@ -5,7 +5,7 @@ import ./orders { Order }
 import ./puzzle { Puzzle }
 import ./sheet { Change }
 import ./typos
-import ./verdict { Verdict }
+import ./verdict { Verdict, is_right }
 
 pub const fee = 20
 pub const trial_price = 1
@@ -55,6 +55,8 @@ pub type Game {
   claim 0 <= @coins <= fee
   claim every order in @orders { @puzzle.sheet.is_legal(order) }
   claim if @peeked is some(cell) { @puzzle.sheet.is_middle(cell) }
+  // Nobody is ever fined for a right answer.
+  claim every miss in @misses { not is_right(@puzzle.value, miss.guess) }
 
 pub fn Game.new(hidden: Frozen<Puzzle>) -> Game { Game { puzzle: hidden } }
 
@@ -142,8 +144,20 @@ pub table price(move: Move) -> Int {
   :give_up      => 0
 }
 
+// Whether the move names the faulty cell, with a formula that fits the results so far and gives the
+// locked copy's totals for every legal order.
+spec fn Game.is_winning(self, move: Move) -> Bool {
+  move is :accuse(cell, text)
+    and cell == @puzzle.planted.change.cell
+    and @puzzle.sheet.read_change(cell, text) returns guess
+    and is_right(@puzzle.value, guess)
+    and evidence.explains_all(@puzzle.sheet, guess, @trials())
+}
+
 // Says why this move can't be made, or gives none if it can. Asking costs nothing.
 pub fn Game.refusal(self, move: Move) -> Refusal? {
+  claim if @outcome == :open and @is_winning(move) { result is none }
+
   if @is_over() { return :over }
 
   problem: Refusal? = match move {
@@ -165,10 +179,22 @@ fn Game.order_refusal(self, order: Order) -> Refusal? {
 
 // An accusation that the player could already know to be wrong is turned away without a fine.
 fn Game.accusation_refusal(self, cell: Size, text: Str) -> Refusal? {
+  claim if @is_winning(:accuse(cell, text)) { result is none }
+  claim if result is none {
+    @puzzle.sheet.read_change(cell, text) returns guess
+      and evidence.explains_all(@puzzle.sheet, guess, @trials())
+  }
+
   own = @puzzle.sheet.cells.get(cell)?.formula() else return :not_a_formula_cell
   if @suspicion(cell).is_cleared() { return :cleared }
   guess = @puzzle.sheet.read_change(cell, text) catch problem { return :unreadable(problem.reason) }
-  if guess.formula.expression == own.expression { return :unchanged }
+  if guess.formula.expression == own.expression {
+    // This can't be the typo, since it gets the complaint's order right.
+    proof sheet.respelling_changes_nothing(@puzzle.sheet, guess, @puzzle.complaint)
+    prove not is_right(@puzzle.value, guess)
+    return :unchanged
+  }
+
   if not evidence.explains_all(@puzzle.sheet, guess, @trials()) { return :contradicted }
   if @misses.any(miss => miss.guess == guess) { :already_accused } else { none }
 }
@@ -192,6 +218,17 @@ pub fn Game.play(edit self, move: Move) {
     move is :accuse(cell, _) and cell == @puzzle.planted.change.cell
   }
 
+  claim if old @outcome == :open { (@outcome == :solved) == (old self).is_winning(move) }
+
+  // Typing what the cell really says solves an open case for free, whatever was played before.
+  spec truth = (old @puzzle).planted.change
+  claim if old @outcome == :open and move is :accuse(cell, text) and cell == truth.cell {
+    if @puzzle.sheet.read_change(cell, text) returns guess and guess == truth {
+      @outcome == :solved and @coins == old @coins
+    }
+  }
+
+  prove is_right(@puzzle.value, truth)
   if @refusal(move) is not none { return }
   @coins -= price(move)
   match move {
@@ -206,7 +243,8 @@ pub fn Game.play(edit self, move: Move) {
 
 fn Game.accuse(edit self, guess: Change) {
   proved require @outcome == :open
-  claim (@outcome == :solved) == (verdict.judge(@puzzle.value, guess) == :right)
+  claim (@outcome == :solved) == is_right(@puzzle.value, guess)
+  claim if @outcome == :solved { @coins == old @coins } else { @misses.size > old @misses.size }
 
   found = verdict.judge(@puzzle.value, guess)
   if found == :right {

@@ -25,6 +25,11 @@ pub type Puzzle {
       @sheet.is_legal(order) and tells_apart(@sheet, @planted.change, rival.change, order)
     }
   }
+  // Working out these totals never panics, which the proofs about accusations need to know.
+  claim @sheet.totals(@complaint) returns _
+  claim every order: Order {
+    if @sheet.is_legal(order) { @sheet.totals_with(@planted.change, order) returns _ }
+  }
 
 // Gives none if the typo isn't allowed, or wouldn't make a fair puzzle.
 pub fn plant(plan: Sheet, typo: Typo) -> Puzzle? {

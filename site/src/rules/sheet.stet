@@ -53,11 +53,16 @@ pub fn Sheet.names_left_of(self, column: Int) -> List<Text> {
 }
 
 pub fn Sheet.read_change(self, cell: Size, text: Str) -> Change {
+  claim if succeeds { result.cell == cell }
+
   Change { cell, formula: formula.read(text, @names_left_of(@cells[cell].column)) }
 }
 
 // Every cell's value on the sheet as it should be.
 pub fn Sheet.run(self, order: [Int]) -> List<Value> {
+  claim result.size == @cells.size
+  claim every at, cell in @cells { result[at] == cell.value(order, result[..at]) }
+
   var values = List<Value>()
   for cell in @cells { values.push(cell.value(order, values)) }
   values
@@ -66,6 +71,13 @@ pub fn Sheet.run(self, order: [Int]) -> List<Value> {
 // Every cell's value on a copy of the sheet that has this change.
 pub fn Sheet.run_with(self, change: Change, order: [Int]) -> List<Value> {
   claim result.size == @cells.size
+  claim every at, cell in @cells {
+    if at == change.cell {
+      result[at] == change.formula.expression.value(result[..at])
+    } else {
+      result[at] == cell.value(order, result[..at])
+    }
+  }
 
   var values = List<Value>()
   for position, cell in @cells {
@@ -90,6 +102,26 @@ pub fn Sheet.totals(self, order: [Int]) -> List<Value> { @only_totals(@run(order
 
 pub fn Sheet.totals_with(self, change: Change, order: [Int]) -> List<Value> {
   @only_totals(@run_with(change, order))
+}
+
+// A formula that's only respelled changes no total.
+pub proof fn respelling_changes_nothing(plan: Sheet, change: Change, order: [Int]) {
+  require plan.cells.get(change.cell)?.formula()?.expression == change.formula.expression
+  claim if plan.totals(order) returns right and plan.totals_with(change, order) returns got {
+    got == right
+  }
+
+  first_cells_agree(plan, change, order, plan.cells.size)
+}
+
+proof fn first_cells_agree(plan: Sheet, change: Change, order: [Int], count: Size) {
+  require plan.cells.get(change.cell)?.formula()?.expression == change.formula.expression
+  require count <= plan.cells.size
+  claim if plan.run(order) returns right and plan.run_with(change, order) returns got {
+    got[..count] == right[..count]
+  }
+
+  if count > 0 { first_cells_agree(plan, change, order, count - 1) }
 }
 
 fn Sheet.only_totals(self, values: [Value]) -> List<Value> {

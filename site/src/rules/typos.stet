@@ -9,10 +9,14 @@ import ./tokens { Token }
 pub data Typo { change: Change, position: Size }
 
 pub fn allowed(plan: Sheet) -> List<Typo> {
+  claim every typo in result { plan.cells.get(typo.change.cell)?.formula() is not none }
+
   plan.formula_cells().flat_map(cell => in_cell(plan, cell))
 }
 
 fn in_cell(plan: Sheet, cell: Size) -> List<Typo> {
+  claim every typo in result { typo.change.cell == cell }
+
   own = plan.cells[cell].formula() else return []
   names = plan.names_left_of(plan.cells[cell].column)
   var found = List<Typo>()

@@ -10,15 +10,21 @@ pub type Verdict =
   // The guess makes up for the typo exactly, but from another cell.
   | wrong_cell
 
-pub fn judge(hidden: Puzzle, guess: Change) -> Verdict {
-  spec truth = hidden.planted.change
-  spec always_agrees = every order: Order {
+// Whether the guess is in the faulty cell, and gives the locked copy's totals for every legal
+// order.
+pub spec fn is_right(hidden: Puzzle, guess: Change) -> Bool {
+  truth = hidden.planted.change
+  guess.cell == truth.cell and every order: Order {
     if hidden.sheet.is_legal(order) {
-      hidden.sheet.totals_with(guess, order) == hidden.sheet.totals_with(truth, order)
+      hidden.sheet.totals_with(guess, order) returns _
+        and hidden.sheet.totals_with(guess, order) == hidden.sheet.totals_with(truth, order)
     }
   }
+}
 
-  claim (result == :right) == (guess.cell == truth.cell and always_agrees)
+pub fn judge(hidden: Puzzle, guess: Change) -> Verdict {
+  spec truth = hidden.planted.change
+  claim (result == :right) == is_right(hidden, guess)
   claim if result is :disproved(order) {
     hidden.sheet.is_legal(order) and tells_apart(hidden.sheet, truth, guess, order)
   }
