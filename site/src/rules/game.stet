@@ -55,10 +55,17 @@ pub type Game {
   claim 0 <= @coins <= fee
   claim every order in @orders { @puzzle.sheet.is_legal(order) }
   claim if @peeked is some(cell) { @puzzle.sheet.is_middle(cell) }
+  // A wrong accusation always costs the third star.
+  claim @coins <= max(20 - 7 * @misses.size, 0)
   // Nobody is ever fined for a right answer.
   claim every miss in @misses { not is_right(@puzzle.value, miss.guess) }
 
-pub fn Game.new(hidden: Frozen<Puzzle>) -> Game { Game { puzzle: hidden } }
+pub fn Game.new(hidden: Frozen<Puzzle>) -> Game {
+  claim result.puzzle == hidden and result.coins == 20 and result.outcome == :open
+  claim result.orders.is_empty() and result.misses.is_empty() and result.peeked is none
+
+  Game { puzzle: hidden }
+}
 
 pub fn Game.is_over(self) -> Bool { @outcome != :open }
 
@@ -154,9 +161,31 @@ spec fn Game.is_winning(self, move: Move) -> Bool {
     and evidence.explains_all(@puzzle.sheet, guess, @trials())
 }
 
+// The claims write out the README's prices, so that a slip in a constant can't change them too.
+spec fn Game.may_play(self, move: Move) -> Bool {
+  plan = @puzzle.sheet
+  match move {
+    :try_order(order) => @coins >= 1 and plan.is_legal(order) and not @orders.has(order)
+    :peek(cell) => @coins >= 2 and plan.is_middle(cell) and @peeked is none
+    :find_slip => @coins >= 6 and not @orders.has(@puzzle.complaint)
+    :accuse(cell, text) => @may_accuse(cell, text)
+    :give_up => true
+  }
+}
+
+spec fn Game.may_accuse(self, cell: Size, text: Str) -> Bool {
+  @puzzle.sheet.cells.get(cell)?.formula() is some(own)
+    and not @suspicion(cell).is_cleared()
+    and @puzzle.sheet.read_change(cell, text) returns guess
+    and guess.formula.expression != own.expression
+    and evidence.explains_all(@puzzle.sheet, guess, @trials())
+    and every miss in @misses { miss.guess != guess }
+}
+
 // Says why this move can't be made, or gives none if it can. Asking costs nothing.
 pub fn Game.refusal(self, move: Move) -> Refusal? {
   claim if @outcome == :open and @is_winning(move) { result is none }
+  claim (result is none) == (@outcome == :open and @may_play(move))
 
   if @is_over() { return :over }
 
@@ -180,10 +209,7 @@ fn Game.order_refusal(self, order: Order) -> Refusal? {
 // An accusation that the player could already know to be wrong is turned away without a fine.
 fn Game.accusation_refusal(self, cell: Size, text: Str) -> Refusal? {
   claim if @is_winning(:accuse(cell, text)) { result is none }
-  claim if result is none {
-    @puzzle.sheet.read_change(cell, text) returns guess
-      and evidence.explains_all(@puzzle.sheet, guess, @trials())
-  }
+  claim (result is none) == @may_accuse(cell, text)
 
   own = @puzzle.sheet.cells.get(cell)?.formula() else return :not_a_formula_cell
   if @suspicion(cell).is_cleared() { return :cleared }
@@ -220,6 +246,22 @@ pub fn Game.play(edit self, move: Move) {
 
   claim if old @outcome == :open { (@outcome == :solved) == (old self).is_winning(move) }
 
+  // What each move costs, and all that it changes.
+  spec before = old self
+  claim if before.refusal(move) is none {
+    match move {
+      :try_order(order) => @coins == before.coins - 1 and @orders == before.orders + [order]
+      :find_slip => @coins == before.coins - 6 and @orders == before.orders + [@puzzle.complaint]
+      :peek(cell) => @coins == before.coins - 2 and @peeked == cell and @orders == before.orders
+      :give_up => identical(self, Game { ..before, outcome: :gave_up })
+      :accuse(cell, text) => is_after_accusing(self, before, @puzzle.sheet.read_change(cell, text))
+    }
+  }
+
+  claim if move is not :peek(_) { @peeked == before.peeked }
+  claim if move is not :accuse(_, _) { @misses == before.misses }
+  claim if move is not :accuse(_, _) | :give_up { @outcome == before.outcome }
+
   // Typing what the cell really says solves an open case for free, whatever was played before.
   spec truth = (old @puzzle).planted.change
   claim if old @outcome == :open and move is :accuse(cell, text) and cell == truth.cell {
@@ -241,10 +283,28 @@ pub fn Game.play(edit self, move: Move) {
   }
 }
 
+// A right accusation is free. A wrong one is fined 7 coins, and loses the case just when there
+// aren't that many. The order that disproves it is run, if there is one.
+spec fn is_after_accusing(after: Game, before: Game, guess: Change) -> Bool {
+  found = verdict.judge(before.puzzle.value, guess)
+  if found == :right { return identical(after, Game { ..before, outcome: :solved }) }
+
+  is_fined = if before.coins >= 7 {
+    after.coins == before.coins - 7 and after.outcome == :open
+  } else {
+    after.coins == 0 and after.outcome == :out_of_coins
+  }
+
+  is_fined
+    and after.misses == before.misses + [Miss { guess, verdict: found }]
+    and after.orders
+      == if found is :disproved(order) { before.orders + [order] } else { before.orders }
+}
+
 fn Game.accuse(edit self, guess: Change) {
   proved require @outcome == :open
   claim (@outcome == :solved) == is_right(@puzzle.value, guess)
-  claim if @outcome == :solved { @coins == old @coins } else { @misses.size > old @misses.size }
+  claim is_after_accusing(self, old self, guess)
 
   found = verdict.judge(@puzzle.value, guess)
   if found == :right {
@@ -269,6 +329,11 @@ pub const coins_for_three_stars = 15
 pub const coins_for_two_stars = 8
 
 pub fn Game.stars(self) -> Int {
+  spec is_solved = @outcome == :solved
+  claim 0 <= result <= 3 and (result >= 1) == is_solved
+  claim (result >= 2) == (is_solved and @coins >= 8)
+  claim (result == 3) == (is_solved and @coins >= 15)
+
   if @outcome != :solved { return 0 }
   if @coins >= coins_for_three_stars { 3 } else if @coins >= coins_for_two_stars { 2 } else { 1 }
 }
