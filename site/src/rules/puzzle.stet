@@ -31,8 +31,33 @@ pub type Puzzle {
     if @sheet.is_legal(order) { @sheet.totals_with(@planted.change, order) returns _ }
   }
 
+// Everything that a typo needs in order to be planted.
+spec fn is_fair(plan: Sheet, typo: Typo) -> Bool {
+  if not typos.allowed(plan).has(typo) { return false }
+
+  is_exposed = any order: Order {
+    plan.is_legal(order) and plan.totals_with(typo.change, order) != plan.totals(order)
+  }
+
+  stays_whole = every order: Order {
+    if plan.is_legal(order) {
+      every value in plan.run_with(typo.change, order) { value is not none }
+    }
+  }
+
+  stands_out = every rival in typos.allowed(plan) {
+    rival.change.cell == typo.change.cell or any order: Order {
+      plan.is_legal(order)
+        and plan.totals_with(typo.change, order) != plan.totals_with(rival.change, order)
+    }
+  }
+
+  is_exposed and stays_whole and stands_out
+}
+
 // Gives none if the typo isn't allowed, or wouldn't make a fair puzzle.
 pub fn plant(plan: Sheet, typo: Typo) -> Puzzle? {
+  claim (result is not none) == is_fair(plan, typo)
   claim if result is some(puzzle) { puzzle.sheet == plan and puzzle.planted == typo }
 
   allowed = typos.allowed(plan)
@@ -62,10 +87,17 @@ fn are_whole(values: [Value]) -> Bool { values.all(value => value is not none) }
 
 // How far out the totals are. The order that's furthest out makes the best complaint.
 fn damage(plan: Sheet, change: Change, order: [Int]) -> Int {
+  claim plan.totals(order) returns _ and plan.totals_with(change, order) returns _
+  claim result >= 0 and (result == 0) == (plan.totals_with(change, order) == plan.totals(order))
+
   right = plan.totals(order)
   var total = 0
   for at, value in plan.totals_with(change, order) {
-    if value is some(got) and right[at] is some(wanted) { total += (got - wanted).abs() }
+    if value is some(got) and right[at] is some(wanted) {
+      total += (got - wanted).abs()
+    } else if value != right[at] {
+      total += 1
+    }
   }
 
   total
