@@ -7,6 +7,9 @@ import ./typos { Typo }
 
 pub const last_case = 99_999
 
+// No case needs nearly this many draws, as slow/every_case.stet shows.
+const most_tries = 1000
+
 pub type CaseNumber = Int where 1 <= it <= last_case
 
 pub data Story { title: Text, tale: Text, counter: Counter, cell: Text, typo: Text }
@@ -85,19 +88,37 @@ pub fn counter(number: CaseNumber) -> Counter {
 
 // The same number always gives the same puzzle, so a link to a case can be shared.
 pub fn open(number: CaseNumber) -> Puzzle {
-  plan = counter(number).sheet()
-  told = story(number) else return draw(plan, number)
+  claim terminates
+  claim result.sheet == counter(number).sheet()
+
+  if story(number) is some(told) {
+    plant_story(told)
+  } else {
+    draw_or_retell(counter(number), number)
+  }
+}
+
+fn plant_story(told: Story) -> Puzzle {
+  plan = told.counter.sheet()
   typo = typos.find(plan, told.cell, told.typo) else panic("a story's typo isn't allowed")
   puzzle.plant(plan, typo) else panic("a story's typo isn't fair")
 }
 
+// If the draw keeps failing, the case gets the typo of its sheet's first story.
+fn draw_or_retell(wanted: Counter, seed: Int, tries: Size = most_tries) -> Puzzle {
+  if draw(wanted.sheet(), seed, tries) is some(found) { return found }
+  plant_story(
+    stories.first_where(told => told.counter == wanted) else panic("a sheet has no story")
+  )
+}
+
 // Picks a token first and then a slip, or numbers would crowd out every other kind of typo.
-fn draw(plan: Sheet, seed: Int) -> Puzzle {
+pub fn draw(plan: Sheet, seed: Int, tries: Size = most_tries) -> Puzzle? {
   var rng = random.new(seed)
   allowed = typos.allowed(plan)
   spots = Set.of(allowed.map(spot)).keys()
   sample = rng.sample(plan.legal_orders(), 200)
-  loop {
+  for _ in 0..tries {
     chosen = spots[rng.below(spots.size)]
     slips = allowed.filter(typo => spot(typo) == chosen)
     typo = slips[rng.below(slips.size)]
@@ -108,6 +129,8 @@ fn draw(plan: Sheet, seed: Int) -> Puzzle {
     is_worth_it = if exposing > sample.size / 2 { rng.below(5) == 0 } else { exposing > 0 }
     if is_worth_it and puzzle.plant(plan, typo) is some(found) { return found }
   }
+
+  none
 }
 
 fn spot(typo: Typo) -> (Size, Size) { (typo.change.cell, typo.position) }

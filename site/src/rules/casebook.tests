@@ -29,6 +29,16 @@ test "the drawn cases haven't changed" {
   ]
 }
 
+test "a case whose draws all fail gets the typo of its sheet's first story" {
+  (wanted, first_story) = each((Counter.shop, 1), (Counter.party, 4), (Counter.hotel, 7))
+  expect draw_or_retell(wanted, 10, tries: 0) == open(first_story)
+}
+
+test "any drawn case gets a typo of its own" (number: CaseNumber) {
+  set_time_limit(120s)
+  if number > stories.size { expect draw(counter(number).sheet(), number) == open(number) }
+}
+
 test "drawn cases use every cell of the shop's sheet" {
   cells = Set.of(List.filled_by(60, roll => open(drawn_case(:shop, roll)).planted.change.cell))
   expect cells.size == bakery.shop.formula_cells().size
@@ -69,5 +79,11 @@ fn play_carefully(number: CaseNumber) -> Game {
 test "a careful player solves every story without guessing, peeking or the slip" {
   set_time_limit(120s)
   played = play_carefully(each(1..=9))
+  expect played.outcome == :solved and played.misses.is_empty()
+}
+
+test "a careful player solves drawn cases on each sheet in the same way" {
+  set_time_limit(120s)
+  played = play_carefully(drawn_case(each(Counter.all), each(0..5)))
   expect played.outcome == :solved and played.misses.is_empty()
 }

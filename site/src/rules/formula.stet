@@ -31,6 +31,10 @@ pub fn from_tokens(typed: [Token], names: [Text]) -> Formula {
 pub fn Formula.text(self) -> Text { tokens.write(@tokens) }
 
 type Parser { tokens: [Token], names: [Text], position: Size = 0 }
+  claim @position <= @tokens.size
+
+// Reading ends because each call either has fewer tokens left, or is lower down in the grammar.
+spec fn Parser.left(self) -> Int { @tokens.size - @position }
 
 fn Parser.peek(self) -> Token? { @tokens.get(@position) }
 
@@ -55,8 +59,13 @@ fn Parser.pass(edit self, mark: Mark) {
 }
 
 fn Parser.sum(edit self) -> Expression fails Unreadable {
+  claim @left() <= old @left()
+  decreases (@left(), 2)
+
   var total = @product()
   while @peek() is some(:operator(operator)) {
+    decreases @left()
+
     @position += 1
     total = :arithmetic(total, operator, @product())
   }
@@ -65,12 +74,23 @@ fn Parser.sum(edit self) -> Expression fails Unreadable {
 }
 
 fn Parser.product(edit self) -> Expression fails Unreadable {
+  claim @left() <= old @left()
+  decreases (@left(), 1)
+
   var total = @factor()
-  while @eat(:operator(:times)) { total = :arithmetic(total, :times, @factor()) }
+  while @eat(:operator(:times)) {
+    decreases @left()
+
+    total = :arithmetic(total, :times, @factor())
+  }
+
   total
 }
 
 fn Parser.factor(edit self) -> Expression fails Unreadable {
+  claim @left() <= old @left()
+  decreases (@left(), 0)
+
   if @eat(:mark(:open)) { return @sum_before(:close) }
 
   match @peek() {
@@ -93,12 +113,18 @@ fn Parser.factor(edit self) -> Expression fails Unreadable {
 }
 
 fn Parser.sum_before(edit self, mark: Mark) -> Expression fails Unreadable {
+  claim @left() <= old @left()
+  decreases (@left(), 3)
+
   found = @sum()
   @pass(mark)
   found
 }
 
 fn Parser.arguments(edit self, function: Function) -> Expression fails Unreadable {
+  claim @left() <= old @left()
+  decreases (@left(), 5)
+
   match function {
     :choose => @choice()
     :min => :smaller(@sum_before(:comma), @sum_before(:close))
@@ -110,6 +136,9 @@ fn Parser.arguments(edit self, function: Function) -> Expression fails Unreadabl
 }
 
 fn Parser.choice(edit self) -> Expression fails Unreadable {
+  claim @left() <= old @left()
+  decreases (@left(), 4)
+
   left = @sum()
   some(:comparison(comparison)) = @peek() else fail @complaint("a comparison such as >=")
   @position += 1
@@ -117,6 +146,9 @@ fn Parser.choice(edit self) -> Expression fails Unreadable {
 }
 
 fn Parser.quotient(edit self, rounding: Rounding) -> Expression fails Unreadable {
+  claim @left() <= old @left()
+  decreases (@left(), 4)
+
   amount = @product()
   if not @eat(:mark(:slash)) { fail Unreadable { reason: division_help } }
   some(:number(number)) = @peek() else fail @complaint("a number to divide by")

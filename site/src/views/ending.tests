@@ -17,6 +17,19 @@ test "naming the typo solves the case, however it's spelled" {
   expect tab.texts(css("h1")) == ["The Lighthouse Party"] and purse(tab) == "20 coins"
 }
 
+test "a drawn case is solved by typing its typo, on each sheet" {
+  (number, cell, text) = each(
+    (10, "delivery", "IF(food > 150, 0, MAX(fuel, 8))"),
+    (11, "glaze", "MIN(batches * 250, 600)"),
+    (12, "icing", "IF(cakes >= 3, cakes * 400, 120)"),
+  )
+  tab = open_tab("/?case={number}")
+  tab.click("Find the lost slip")
+  accuse(tab, cell, text)
+  expect tab.texts(css(".result")) == ["Solved, with 14 coins left. The typo was in {cell}."]
+  expect tab.attribute(css(".result .stars"), "aria-label") == "2 of 3 stars"
+}
+
 test "a finished case unlocks every cell, for any order, and takes no more moves" {
   tab = open_tab("/?case=2")
   accuse(tab, "packing", "MAX(boxes, 5)")
