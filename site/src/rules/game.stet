@@ -2,8 +2,8 @@
 import json { Json }
 import ./evidence { Reading, Suspicion, Trial }
 import ./orders { Order }
-import ./puzzle { Puzzle }
-import ./sheet { Change }
+import ./puzzle { Puzzle, Symptom }
+import ./sheet { Change, Sheet }
 import ./typos
 import ./verdict { Verdict, is_right }
 
@@ -30,6 +30,8 @@ pub type Refusal =
   | too_dear
   | illegal_order
   | already_tried
+  // A trial has already come out just as the complaint did.
+  | already_reproduced
   | already_peeked
   | not_a_middle_cell
   | not_a_formula_cell
@@ -167,7 +169,7 @@ spec fn Game.may_play(self, move: Move) -> Bool {
   match move {
     :try_order(order) => @coins >= 1 and plan.is_legal(order) and not @orders.has(order)
     :peek(cell) => @coins >= 2 and plan.is_middle(cell) and @peeked is none
-    :find_slip => @coins >= 6 and not @orders.has(@puzzle.complaint)
+    :find_slip => @coins >= 6 and not @has_reproduced_complaint()
     :accuse(cell, text) => @may_accuse(cell, text)
     :give_up => true
   }
@@ -187,15 +189,18 @@ pub fn Game.refusal(self, move: Move) -> Refusal? {
   claim if @outcome == :open and @is_winning(move) { result is none }
   claim (result is none) == (@outcome == :open and @may_play(move))
 
+  // Nobody pays for the slip when its order is already in the notebook.
+  claim if move == :find_slip and @orders.has(@puzzle.complaint) { result is not none }
+
   if @is_over() { return :over }
 
   problem: Refusal? = match move {
     :try_order(order) => @order_refusal(order)
-    :find_slip => @order_refusal(@puzzle.complaint)
+    :find_slip if @has_reproduced_complaint() => :already_reproduced
     :peek(_) if @peeked is not none => :already_peeked
     :peek(cell) if not @puzzle.sheet.is_middle(cell) => :not_a_middle_cell
     :accuse(cell, text) => @accusation_refusal(cell, text)
-    :peek(_) | :give_up => none
+    :peek(_) | :find_slip | :give_up => none
   }
 
   if problem is none and price(move) > @coins { :too_dear } else { problem }
@@ -204,6 +209,27 @@ pub fn Game.refusal(self, move: Move) -> Refusal? {
 fn Game.order_refusal(self, order: Order) -> Refusal? {
   if not @puzzle.sheet.is_legal(order) { return :illegal_order }
   if @orders.has(order) { :already_tried } else { none }
+}
+
+// This goes by the complaint's figures. Going by its order would tell the player, for free, whether
+// they had hit on it.
+fn Game.has_reproduced_complaint(self) -> Bool {
+  spec symptom = @puzzle.symptom()
+  claim result == any order in @orders {
+    @true_reading(order, symptom.cell).value == symptom.got
+      and @puzzle.sheet.run(order)[symptom.cell] == symptom.wanted
+  }
+
+  claim if @orders.has(@puzzle.complaint) { result }
+
+  shows_symptom(@puzzle.sheet, @trials(), @puzzle.symptom())
+}
+
+fn shows_symptom(plan: Sheet, trials: [Trial], symptom: Symptom) -> Bool {
+  trials.any(
+    trial => trial.reading(symptom.cell) == Reading { cell: symptom.cell, value: symptom.got }
+      and plan.run(trial.order)[symptom.cell] == symptom.wanted
+  )
 }
 
 // An accusation that the player could already know to be wrong is turned away without a fine.
@@ -316,6 +342,32 @@ fn Game.accuse(edit self, guess: Change) {
   if found is :disproved(order) { @orders.push(order) }
   if @coins < miss_price { @outcome = :out_of_coins }
   @coins = max(@coins - miss_price, 0)
+}
+
+// Two open games in which the player has been shown the same things. Their typos may be anywhere,
+// and their complaints may be about different orders.
+spec fn look_alike(one: Game, other: Game) -> Bool {
+  one.outcome == :open
+    and other.outcome == :open
+    and one.puzzle.sheet == other.puzzle.sheet
+    and one.puzzle.symptom() == other.puzzle.symptom()
+    and one.trials() == other.trials()
+    and (one.coins, one.peeked, one.misses) == (other.coins, other.peeked, other.misses)
+}
+
+// Nothing that the page can ask of an open game tells it from another that looks alike.
+pub proof fn gives_nothing_away(one: Game, other: Game, move: Move, order: Order, cell: Size) {
+  require every game in [one, other] { game.trials() returns _ and game.puzzle.symptom() returns _ }
+  require look_alike(one, other)
+  claim one.orders == other.orders and one.puzzle.allowed == other.puzzle.allowed
+  claim one.refusal(move) == other.refusal(move)
+  claim one.reading(order, cell) == other.reading(order, cell)
+  claim if one.suspicion(cell) returns first and other.suspicion(cell) returns second {
+    first == second
+  }
+
+  claim one.is_visible(cell) == other.is_visible(cell)
+  claim one.is_over() == other.is_over() and one.stars() == other.stars()
 }
 
 // A move that's refused is skipped, so no saved list of moves can break a rule.

@@ -44,6 +44,19 @@ test "the slip runs the order that was complained about, once" {
   expect game.coins == 14 and game.orders == [game.puzzle.complaint]
 }
 
+test "the slip is refused once a trial gives both of the complaint's figures, and not before" {
+  // Both typos make the sugar come to two bags instead of one, but the first slip has one cake on
+  // it and the second has none.
+  (name, text) =
+    each(("batter", "cupcakes * 20 + cakes * 157"), ("icing", "IF(cakes >= 3, cakes * 400, 300)"))
+  typo = typos.find(shop, name, text) else panic("no typo")
+  hidden = Frozen.of(puzzle.plant(shop, typo) else panic("no puzzle"))
+  expect replay(hidden, [:try_order([0, 1])]).refusal(:find_slip) == :already_reproduced
+
+  // Nine cupcakes come to two bags, as they should.
+  expect replay(hidden, [:try_order([9, 0])]).refusal(:find_slip) is none
+}
+
 test "the right accusation ends the game, and costs nothing" {
   game = after([:try_order([1, 0]), :accuse(packing, truth), :try_order([2, 0]), :give_up])
   expect game.outcome == :solved and game.coins == 19 and game.stars() == 3

@@ -107,6 +107,10 @@ fn damage(plan: Sheet, change: Change, order: [Int]) -> Int {
 pub data Symptom { cell: Size, got: Value, wanted: Value }
 
 pub fn Puzzle.symptom(self) -> Symptom {
+  claim result.cell < @sheet.cells.size and @sheet.is_total(result.cell)
+  claim result.got == @sheet.run_with(@planted.change, @complaint)[result.cell]
+  claim result.wanted == @sheet.run(@complaint)[result.cell] and result.wanted != result.got
+
   (got, wanted) = (@sheet.run_with(@planted.change, @complaint), @sheet.run(@complaint))
   cell = @sheet.total_cells().first_where(total => got[total] != wanted[total])
     else panic("the complaint has no wrong total")

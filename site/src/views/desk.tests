@@ -1,5 +1,5 @@
-import test_tabs { css, open_tab }
-import ../helpers { purse, run_order, status }
+import test_tabs { BrowserTab, css, open_tab }
+import ../helpers { accuse, purse, run_order, status }
 
 with test_tabs
 
@@ -88,4 +88,65 @@ test "two tabs play one game, from one purse" {
   run_order(second, 2, 0)
   run_order(first, 3, 0)
   expect purse(first) == "17 coins" and purse(second) == "17 coins"
+}
+
+// All that a tab shows but its case's number, with the marks and colors that screen() leaves out.
+fn everything_on(tab: BrowserTab, number: Int) -> Text {
+  var seen = tab.screen().replace("case={number}", "").replace("Case {number}", "")
+  for selector in [
+    "mark", ".cleared", ".culprit", ".wrong", ".right", ".danger", ".success", ".on",
+  ] {
+    seen.add("\n{selector}: {tab.texts(css(selector)).join(" | ")}")
+  }
+
+  seen
+}
+
+fn sightings(number: Int, first_move: fn(BrowserTab)) -> List<Text> {
+  tab = open_tab("/?case={number}", browser: "{number}")
+  var seen: List<Text> = [everything_on(tab, number)]
+  first_move(tab)
+  seen.push(everything_on(tab, number))
+  for cell in ["batter", "icing", "bill"] {
+    tab.click("Examine {cell}")
+    seen.push(everything_on(tab, number))
+    tab.click("Close")
+  }
+
+  // This is what the batter really says in case 516.
+  tab.click("Examine batter")
+  tab.type("What does it really say?", "cupcakes * 20 + cakes * 157")
+  seen.push(everything_on(tab, number))
+  tab.click("Close")
+  tab.click("Examine price")
+  tab.click("Peek")
+  tab.click("Close")
+  run_order(tab, 0, 3)
+  seen.push(everything_on(tab, number))
+  tab.click("Give up")
+  tab.click("Show me")
+  seen + [everything_on(tab, number)]
+}
+
+fn expect_alike_until_the_end(one: [Text], other: [Text]) {
+  for at in 0..one.size - 1 { expect one[at] == other[at] }
+  expect one.last() != other.last()
+}
+
+test "two cases with the same figures look alike, though their faulty cells and slips differ" {
+  // One cake is the order on the slip in case 516, and happens to give the same totals in 534.
+  expect_alike_until_the_end(
+    sightings(516, tab => run_order(tab, 0, 1)),
+    sightings(534, tab => run_order(tab, 0, 1)),
+  )
+}
+
+test "two typos in one cell look alike after the slip and a wrong accusation" {
+  expect_alike_until_the_end(sightings(516, miss_and_buy_slip), sightings(576, miss_and_buy_slip))
+}
+
+fn miss_and_buy_slip(tab: BrowserTab) {
+  accuse(tab, "packing", "MAX(boxes, 4)")
+  tab.click("Close")
+  tab.click("Find the lost slip")
 }

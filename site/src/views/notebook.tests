@@ -21,4 +21,5 @@ test "the lost slip has the order in the complaint" {
   expect (tab.value("cupcakes"), tab.value("cakes")) == ("0", "4")
   expect tab.texts(css(".outcome")) == ["9 bags", "$64, not $58"]
   expect purse(tab) == "14 coins" and tab.is_disabled("Find the lost slip")
+  expect tab.is_visible("An order in your notebook already gives the complaint's figures.")
 }

@@ -19,7 +19,9 @@ pub view Options(played: Game, on.move: Move) {
       </button>
       <p>
         match @slip_refusal {
-          some(:already_tried) => "The order on the slip is already in your notebook."
+          some(
+            :already_reproduced
+          ) => "An order in your notebook already gives the complaint's figures."
           some(:too_dear) => "You haven't enough coins left."
           else => "Runs the order that was complained about. It's sure to come out wrong."
         }
