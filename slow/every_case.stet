@@ -14,15 +14,17 @@ const tries = 100
 const pinned_digest = "671654aad26d1387a323c63930794f2adc3e6218b9bb34501ceb564da22ccc76"
 
 fn draw_and_solve(number: CaseNumber) -> Text {
-  hidden = casebook.draw(casebook.counter(number).sheet(), number, tries)
+  drawn = casebook.draw(casebook.counter(number).sheet(), number, tries)
     else panic("case {number} got no typo")
-  (cell, text) = (hidden.planted.change.cell, hidden.planted.change.formula.text())
-  line = "{number} {cell} {text} {hidden.complaint.map(amount => "{amount}").join(",")}\n"
-  if game.replay(Frozen.of(hidden), [:find_slip, :accuse(cell, text)]).outcome != :solved {
+  hidden = Frozen.of(drawn)
+  unlocked = game.replay(hidden, [:find_slip, :give_up])
+  typo = unlocked.answer() else panic("case {number} didn't end")
+  (cell, text) = (typo.change.cell, typo.change.formula.text())
+  if game.replay(hidden, [:find_slip, :accuse(cell, text)]).outcome != :solved {
     panic("case {number} isn't solved by its own typo")
   }
 
-  line
+  "{number} {cell} {text} {unlocked.orders[0].map(amount => "{amount}").join(",")}\n"
 }
 
 fn main() -> u8 {

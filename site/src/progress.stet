@@ -2,7 +2,7 @@
 import json { Json }
 import storage
 import ./rules/casebook { CaseNumber }
-import ./rules/game { Move }
+import ./rules/game { Game, Move }
 import ./rules/puzzle { Puzzle }
 
 // The stars are kept too, so that listing the cases doesn't have to play them all.
@@ -17,7 +17,14 @@ pub live shows_marks = @saved.value.shows_marks
 
 pub fn show_marks(is_on: Bool) { @saved.change(progress => progress.shows_marks = is_on) }
 
-pub fn moves(number: CaseNumber) -> List<Move> { @saved.value.attempts.get(number)?.moves else [] }
+// The moves that were made in a case. A view can't add to them, and so can't try a move for free.
+pub type History { moves: List<Move> }
+
+pub fn history(number: CaseNumber) -> History {
+  History { moves: @saved.value.attempts.get(number)?.moves else [] }
+}
+
+pub fn History.replay(self, hidden: Frozen<Puzzle>) -> Game { game.replay(hidden, @moves) }
 
 // The move is checked against the newest saved game, which another tab may have added to.
 pub fn play(number: CaseNumber, hidden: Frozen<Puzzle>, move: Move) {

@@ -12,7 +12,8 @@ const most_tries = 1000
 
 pub type CaseNumber = Int where 1 <= it <= last_case
 
-pub data Story { title: Text, tale: Text, counter: Counter, cell: Text, typo: Text }
+// The cell and its typo are private, since the views read the rest.
+pub type Story { pub title: Text, pub tale: Text, counter: Counter, cell: Text, typo: Text }
 
 pub const stories: List<Story> = [
   Story {

@@ -4,7 +4,7 @@ import ./evidence { Reading, Suspicion, Trial }
 import ./orders { Order }
 import ./puzzle { Puzzle, Symptom }
 import ./sheet { Change, Sheet }
-import ./typos
+import ./typos { Typo }
 import ./verdict { Verdict, is_right }
 
 pub const fee = 20
@@ -132,6 +132,13 @@ pub fn Game.reading(self, order: Order, cell: Size) -> Reading? {
   }
 
   if @orders.has(order) { @observe(order).reading(cell) } else { none }
+}
+
+// The typo, once the game is over.
+pub fn Game.answer(self) -> read Typo? {
+  claim if @outcome == :open { result is none } else { result == @puzzle.planted }
+
+  if @is_over() { @puzzle.planted } else { none }
 }
 
 pub fn Game.suspicion(self, cell: Int) -> Suspicion {
@@ -367,7 +374,9 @@ pub proof fn gives_nothing_away(one: Game, other: Game, move: Move, order: Order
   }
 
   claim one.is_visible(cell) == other.is_visible(cell)
-  claim one.is_over() == other.is_over() and one.stars() == other.stars()
+  claim one.answer() == other.answer()
+    and one.is_over() == other.is_over()
+    and one.stars() == other.stars()
 }
 
 // A move that's refused is skipped, so no saved list of moves can break a rule.

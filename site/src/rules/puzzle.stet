@@ -7,9 +7,10 @@ import ./typos { Typo }
 pub type Puzzle {
   pub readonly sheet: Sheet,
   pub readonly allowed: List<Typo>,
-  pub readonly planted: Typo,
+  // These two are the secrets, so no view can read them.
+  internal readonly planted: Typo,
   // The order that a customer complained about.
-  pub readonly complaint: Order,
+  internal readonly complaint: Order,
 }
   claim @allowed == typos.allowed(@sheet) and @allowed.has(@planted)
   // A known legal order exposes the typo.
@@ -56,7 +57,7 @@ spec fn is_fair(plan: Sheet, typo: Typo) -> Bool {
 }
 
 // Gives none if the typo isn't allowed, or wouldn't make a fair puzzle.
-pub fn plant(plan: Sheet, typo: Typo) -> Puzzle? {
+internal fn plant(plan: Sheet, typo: Typo) -> Puzzle? {
   claim (result is not none) == is_fair(plan, typo)
   claim if result is some(puzzle) { puzzle.sheet == plan and puzzle.planted == typo }
 

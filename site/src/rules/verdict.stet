@@ -22,7 +22,7 @@ pub spec fn is_right(hidden: Puzzle, guess: Change) -> Bool {
   }
 }
 
-pub fn judge(hidden: Puzzle, guess: Change) -> Verdict {
+internal fn judge(hidden: Puzzle, guess: Change) -> Verdict {
   spec truth = hidden.planted.change
   claim (result == :right) == is_right(hidden, guess)
   claim if result is :disproved(order) {

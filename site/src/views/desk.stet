@@ -15,8 +15,8 @@ import ./sheet_bar { SheetBar }
 
 pub view Desk(number: CaseNumber) {
   live hidden = Frozen.of(casebook.open(number))
-  live moves = progress.moves(number)
-  live played = game.replay(@hidden, @moves)
+  live history = progress.history(number)
+  live played = @history.replay(@hidden)
   var draft = as_draft(first_order(@played))
   var examined: Size? = none
 

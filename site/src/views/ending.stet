@@ -5,7 +5,7 @@ import ./formula_text { FormulaText }
 import ./stars { Stars }
 
 pub view Ending(number: CaseNumber, played: Game, on.restart) {
-  typo = played.puzzle.planted
+  typo = played.answer() else return
   cell = played.puzzle.sheet.cells[typo.change.cell]
   own = cell.formula() else return
 

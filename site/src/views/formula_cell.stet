@@ -16,8 +16,7 @@ pub view FormulaCell(played: Game, at: Size, order: List<Int>?, on.examine) {
   cell = played.puzzle.sheet.cells[at]
   own = cell.formula() else return
 
-  typo = played.puzzle.planted
-  is_culprit = played.is_over() and typo.change.cell == at
+  is_culprit = played.answer()?.change.cell == at
 
   <div
     class="cell"
@@ -31,7 +30,7 @@ pub view FormulaCell(played: Game, at: Size, order: List<Int>?, on.examine) {
       </span>
     </div>
     <div class="formula">
-      if is_culprit {
+      if is_culprit and played.answer() is some(typo) {
         <FormulaText shown={typo.change.formula} marked={[typo.position]}/>
       } else if played.is_over() or not progress.shows_marks {
         <FormulaText shown={own}/>
