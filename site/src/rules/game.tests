@@ -1,4 +1,5 @@
-import ./bakery { shop }
+import ./bakery { Counter, shop }
+import ./casebook
 
 const icing = 5
 const packing = 7
@@ -106,4 +107,55 @@ test "whatever is played, the faulty cell stays a suspect and can be named" (mov
   if game.outcome != :open { return }
   game.play(:accuse(packing, truth))
   expect game.outcome == :solved
+}
+
+// A generated Move is nearly always refused. Each of these picks from what's on the sheet.
+type Step = run(u16) | look(u8) | buy_slip | accuse_suspect(u16)
+type Steps = List<Step> where it.size <= 24
+
+fn move_for(game: Game, step: Step, legal: [Order]) -> Move {
+  plan = game.puzzle.sheet
+  match step {
+    :run(pick) => :try_order(legal[Int(pick) * 97 % legal.size])
+    :look(pick) => :peek(Int(pick) % plan.cells.size)
+    :buy_slip => :find_slip
+    :accuse_suspect(pick) => {
+      left = plan.formula_cells().flat_map(cell => game.suspicion(cell).left)
+      guess = left[Int(pick) % left.size].change
+      :accuse(guess.cell, guess.formula.text())
+    }
+  }
+}
+
+// The claims say nothing of a call that panics, so this makes the calls that the page does.
+test "on any sheet, the purse adds up and the typo can still be typed in" (
+  counter: Counter,
+  roll: u8,
+  steps: Steps,
+) {
+  set_time_limit(120s)
+  var game = Game(Frozen.of(casebook.open(casebook.drawn_case(counter, roll)))), spent = 0
+  legal = counter.sheet().legal_orders()
+  for step in steps {
+    move = move_for(game, step, legal)
+    is_taken = game.refusal(move) is none
+    game.play(move)
+    if is_taken and game.outcome != :solved {
+      spent += match step {
+        :run(_) => 1
+        :look(_) => 2
+        :buy_slip => 6
+        :accuse_suspect(_) => 7
+      }
+    }
+
+    expect game.coins == max(20 - spent, 0) and (game.outcome == :out_of_coins) == (spent > 20)
+    expect Set.of(game.orders).size == game.orders.size
+    expect game.trials()
+      .all(trial => trial.readings.size == if game.peeked is none { 2 } else { 3 })
+  }
+
+  real = game.puzzle.planted.change
+  game.play(:accuse(real.cell, real.formula.text()))
+  expect (game.outcome == :solved) == (spent <= 20)
 }
