@@ -50,6 +50,24 @@ test "a wrong accusation that clears its own cell is still explained" {
   expect tab.is_disabled("Accuse batter")
 }
 
+test "the right totals from the wrong cell are fined, and run no order" {
+  tab = open_tab("/?case=2")
+  accuse(tab, "bill", "price - discount + MAX(packing, 5)")
+  expect advice_on(tab)
+    == "Wrong, and it cost you 7 coins. That gives the same totals as the locked copy, but the typo is in another cell."
+  tab.click("Close")
+  expect purse(tab) == "13 coins" and tab.count(css(".outcome")) == 0
+}
+
+test "a guess that goes below zero shows an error, and so does the total that reads it" {
+  tab = open_tab("/?case=2")
+  run_order(tab, 1, 0)
+  tab.click("Examine packing")
+  tab.type(field, "boxes - 2")
+  expect tab.texts(css(".gives")) == ["#NUM!"] and tab.texts(css(".yours")) == ["✗ 1 bag, #NUM!"]
+  expect tab.is_disabled("Accuse packing")
+}
+
 test "a half-typed guess is still there when its cell is opened again" {
   tab = open_tab("/?case=2")
   tab.click("Examine packing")

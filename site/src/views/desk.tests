@@ -90,6 +90,19 @@ test "two tabs play one game, from one purse" {
   expect purse(first) == "17 coins" and purse(second) == "17 coins"
 }
 
+test "an order that two tabs both send is saved and charged once" {
+  (first, second) = (open_tab("/"), open_tab("/"))
+  second.type("cupcakes", "1")
+  second.type("cakes", "0")
+  run_order(first, 1, 0)
+
+  // This is a press that comes before the second tab has turned its button off.
+  second.fire_event(css("#sheet"), "submit")
+  expect purse(first) == "19 coins" and purse(second) == "19 coins"
+  saved = first.stored(:local, "dessert-sheet-typo") else ""
+  expect saved.contains(`"moves":[{"try_order":[1,0]}]`)
+}
+
 // All that a tab shows but its case's number, with the marks and colors that screen() leaves out.
 fn everything_on(tab: BrowserTab, number: Int) -> Text {
   var seen = tab.screen().replace("case={number}", "").replace("Case {number}", "")
