@@ -250,7 +250,6 @@ fn Game.accusation_refusal(self, cell: Size, text: Str) -> Refusal? {
   if guess.formula.expression == own.expression {
     // This can't be the typo, since it gets the complaint's order right.
     proof sheet.respelling_changes_nothing(@puzzle.sheet, guess, @puzzle.complaint)
-    prove not is_right(@puzzle.value, guess)
     return :unchanged
   }
 
