@@ -16,45 +16,62 @@ It's written in Stet, whose pages are experimental, and it has only been tried i
     stet prove          # proves the claims
     stet test           # runs the tests, a few of them in Chromium
     stet release        # writes the site to site/dist
+    stet run slow/every_case.stet   # draws and solves every numbered case, in about 5 minutes
 
 ## The rules that it keeps
+
+The proofs are about calls that return, so they don't rule out a panic.
 
 **All quantities are whole numbers, with stated rounding.** A formula can only divide inside ROUNDUP, ROUNDDOWN or ROUND, which takes a half up.
 - Proved: each of the three roundings gives exactly the number that it should.
 - Proved: a typo is planted only if every cell of the locked copy is a whole number for every legal order. The player's own guess may go below zero, and then shows `#NUM!`.
+- Proved: the locked copy is worked out cell by cell from the sheet's own formulas, with the typo in place of one.
+- Only tested: reading a formula, and working one out. The three sheets' totals are compared with a separate plain model for every legal order.
 
 **A typo is planted only if a known legal order exposes it.** That order is the customer's complaint.
-- Proved: in every puzzle, the complaint is a legal order whose totals come out wrong, and the typo is one of the allowed ones.
+- Proved: in every puzzle, the complaint is a legal order whose totals come out wrong, and the typo is one of the allowed ones. The complaint's two figures are a wrong total for that order, and what it should have been.
 - Proved: for each allowed typo in any other cell, some legal order gives different totals, so the totals alone can tell the two apart.
-- These hold because each typo is checked against the legal orders as it's planted, and is turned down if it fails. It's proved that the check misses no legal order. That a case does get a typo is only tested, for the nine stories and some sixty drawn cases.
+- These hold because each typo is checked against the legal orders as it's planted. It's proved that the check misses no legal order, and that it takes every allowed typo that is exposed, stays whole and can be told apart.
+- Proved: opening a case comes to an end. After 1,000 failed draws it would use the typo of its sheet's first story.
+- Only tested: that the nine stories' typos can be planted, and that a drawn case gets one of its own. The tests try a sample, and slow/every_case.stet finds that each of the 99,990 takes at most 100 draws.
 
 **A cell is cleared only when none of its allowed typos could explain the results so far.** The help lists the allowed typos.
 - Proved: a cell is cleared exactly when each of its allowed typos contradicts something that a trial or the peek showed.
 - Proved: the faulty cell is never cleared, whatever is played.
+- Only tested: that the allowed typos are those in the help. The whole list for every cell of each sheet is compared with a separate plain model.
 
 **The locked copy shows only its totals, and one middle cell for a price.**
-- Proved: while a game is open, its results hold nothing but totals and the peeked cell, for legal orders that were run. There's one peek, at a middle cell, and it can't be moved.
-- Proved: the purse never goes below zero, and a move that's refused changes nothing.
+- Proved: while a game is open, the results have every total and the peeked cell for each order that was run, and nothing else. Each has the locked copy's value. There's one peek, at a middle cell, and it can't be moved.
+- Only tested, for every cell of each sheet: which cells are the totals, and which are in the middle.
+
+**An open case gives away no more than the complaint's figures and the results.** The verdict on a wrong accusation counts as a result.
+- Proved: take two open games on one sheet, with the same figures, results, peek and purse. Whatever their typos and slips are, they show the same readings and suspects, and refuse the same moves for the same reasons. Neither gives out its typo.
+- Checked by the compiler: no view can read the typo or the complaint's order, or play a move that doesn't go through the saved game. A new public function in the rules could still hand them over, so add any to `gives_nothing_away` in game.stet.
+- Only tested: the page itself. Two pairs of such cases are played side by side, and their screens are compared.
 
 **The player finishes by naming the cell and typing what it really says.**
-- Proved: an accusation is judged right exactly when it names the faulty cell and gives the same totals for every legal order. So `> 60` and `>= 61` both count. Before it's judged, one that contradicts a result is turned away for free, and that step is only tested.
+- Proved: an open case is solved exactly when an accusation names the faulty cell, with a formula that fits the results and gives the locked copy's totals for every legal order. So `> 60` and `>= 61` both count.
+- Proved: text that reads as the true formula solves an open case for free, whatever was played before, and even with an empty purse.
+- Only tested: that each allowed typo can be typed in, which is tried for all of them. A player who uses only the results solves the nine stories and fifteen drawn cases within the purse.
 
-### Only tested
+**The prices are those above.**
+- Proved: the purse starts at 20 and never goes below zero. A trial costs exactly 1, the peek 2 and the slip 6, and no order is sold twice. A move that's refused changes nothing.
+- Proved: an accusation is turned away for free exactly when the game is over, its cell is cleared or has no formula, or its formula can't be read, is unchanged, contradicts a result or was already tried there.
+- Proved: any other wrong accusation costs exactly 7. With fewer than 7 coins it empties the purse and loses the case, and no other move loses one but giving up.
+- Proved: a solved case has three stars from 15 coins, two from 8, and otherwise one.
 
-The proofs are about calls that return, and they take these on trust.
-- Reading a formula, working it out, and listing the allowed typos. The three sheets' totals are compared with a separate plain model for every legal order.
-- That a player who uses only the results can solve each story within the purse.
-- The stars, the lamps, saving, and all that the page draws. Page tests read the figures back, and cover two tabs, damaged saves and a phone's width.
+The lamps, saving, and all that the page draws are only tested. Page tests read the figures back, and cover two tabs, damaged saves and a phone's width.
 
 ## Where the brief was silent
 
 - "One middle cell" is taken as one peek a case. It then shows that cell for every trial, past and future.
 - The complaint is a clue for the player, and doesn't count as a result until its slip is bought.
+- The slip isn't sold once a trial has given both of the complaint's figures, even by another order. To refuse it only for its own order would give that order away.
 - The answers are in the page's code, so the lock won't stop someone with a debugger.
 
 ## The code
 
-site/src/rules has the rules, with no vars or views. Read `formula`, `sheet`, `typos`, `puzzle`, `evidence` and `game` in that order. site/src/progress.stet saves each game as its moves, and site/src/views draws it, starting from `desk`. A change to a sheet or to the allowed typos changes the drawn cases, and so what old links and saves mean. A test pins three of them.
+site/src/rules has the rules, with no vars or views. Read `formula`, `sheet`, `typos`, `puzzle`, `evidence` and `game` in that order. site/src/progress.stet saves each game as its moves, and site/src/views draws it, starting from `desk`. A change to a sheet or to the allowed typos changes the drawn cases, and so what old links and saves mean. A test pins three of them, and slow/every_case.stet pins them all.
 
 It uses Stet's look, dialogs and icons, and extra/data_table for both tables. These parts were left out:
 - data_table and its grid, for the sheet itself, which is a diagram of cards and wires and has no rows to sort or edit.
