@@ -59,6 +59,15 @@ test "the right totals from the wrong cell are fined, and run no order" {
   expect purse(tab) == "13 coins" and tab.count(css(".outcome")) == 0
 }
 
+test "a cell that the baker has called innocent can't cost a second fine" {
+  tab = open_tab("/?case=2")
+  accuse(tab, "bill", "price - discount + MAX(packing, 5)")
+  tab.type(field, each("(price - discount) + MAX(packing, 5)", "price + discount + packing"))
+  tab.press("enter")
+  expect purse(tab) == "13 coins" and tab.is_disabled("Accuse bill")
+  expect advice_on(tab) == "The baker has already told you that the typo is in another cell."
+}
+
 test "a guess that goes below zero shows an error, and so does the total that reads it" {
   tab = open_tab("/?case=2")
   run_order(tab, 1, 0)
