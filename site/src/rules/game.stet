@@ -61,6 +61,18 @@ pub type Game {
   claim @coins <= max(20 - 7 * @misses.size, 0)
   // Nobody is ever fined for a right answer.
   claim every miss in @misses { not is_right(@puzzle.value, miss.guess) }
+  // When the baker says that the typo is in another cell, it is.
+  claim every miss in @misses {
+    if miss.verdict == :wrong_cell { miss.guess.cell != @puzzle.planted.change.cell }
+  }
+  // Nobody is fined for a cell after being told that.
+  claim every later in 0..@misses.size {
+    every earlier in 0..later {
+      if @misses[earlier].verdict == :wrong_cell {
+        @misses[later].guess.cell != @misses[earlier].guess.cell
+      }
+    }
+  }
 
 pub fn Game.new(hidden: Frozen<Puzzle>) -> Game {
   claim result.puzzle == hidden and result.coins == 20 and result.outcome == :open

@@ -29,6 +29,12 @@ internal fn judge(hidden: Puzzle, guess: Change) -> Verdict {
     hidden.sheet.is_legal(order) and tells_apart(hidden.sheet, truth, guess, order)
   }
 
+  claim if result == :wrong_cell {
+    guess.cell != truth.cell and every order: Order {
+      if hidden.sheet.is_legal(order) { not tells_apart(hidden.sheet, truth, guess, order) }
+    }
+  }
+
   // Typing what the cell really says is never turned down.
   claim if guess == truth { result == :right }
 
