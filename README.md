@@ -56,7 +56,8 @@ The proofs are about calls that return, so they don't rule out a panic.
 
 **The prices are those above.**
 - Proved: the purse starts at 20 and never goes below zero. A trial costs exactly 1, the peek 2 and the slip 6, and no order is sold twice. A move that's refused changes nothing.
-- Proved: an accusation is turned away for free exactly when the game is over, its cell is cleared or has no formula, or its formula can't be read, is unchanged, contradicts a result or was already tried there.
+- Proved: an accusation is turned away for free exactly when the game is over, its cell is cleared, has no formula or was called innocent by the baker, or its formula can't be read, is unchanged, contradicts a result or was already tried there.
+- Proved: the baker says that the typo is in another cell only when it is, and nobody is then fined for that cell again.
 - Proved: any other wrong accusation costs exactly 7. With fewer than 7 coins it empties the purse and loses the case, and no other move loses one but giving up.
 - Proved: a solved case has three stars from 15 coins, two from 8, and otherwise one.
 

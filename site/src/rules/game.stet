@@ -46,6 +46,11 @@ pub type Outcome = open | solved | gave_up | out_of_coins
 // An accusation that was wrong.
 pub data Miss { guess: Change, verdict: Verdict }
 
+// A verdict of the wrong cell holds for any formula in that cell.
+fn Miss.rules_out(self, guess: Change) -> Bool {
+  if @verdict == :wrong_cell { guess.cell == @guess.cell } else { guess == @guess }
+}
+
 pub type Game {
   pub readonly puzzle: Frozen<Puzzle>,
   pub readonly coins: Int = fee,
@@ -200,7 +205,9 @@ spec fn Game.may_accuse(self, cell: Size, text: Str) -> Bool {
     and @puzzle.sheet.read_change(cell, text) returns guess
     and guess.formula.expression != own.expression
     and evidence.explains_all(@puzzle.sheet, guess, @trials())
-    and every miss in @misses { miss.guess != guess }
+    and every miss in @misses {
+      miss.guess != guess and (miss.guess.cell != cell or miss.verdict != :wrong_cell)
+    }
 }
 
 // Says why this move can't be made, or gives none if it can. Asking costs nothing.
@@ -251,7 +258,7 @@ fn shows_symptom(plan: Sheet, trials: [Trial], symptom: Symptom) -> Bool {
   )
 }
 
-// An accusation that the player could already know to be wrong is turned away without a fine.
+// An accusation that a result or an earlier verdict rules out is turned away without a fine.
 fn Game.accusation_refusal(self, cell: Size, text: Str) -> Refusal? {
   claim if @is_winning(:accuse(cell, text)) { result is none }
   claim (result is none) == @may_accuse(cell, text)
@@ -266,7 +273,7 @@ fn Game.accusation_refusal(self, cell: Size, text: Str) -> Refusal? {
   }
 
   if not evidence.explains_all(@puzzle.sheet, guess, @trials()) { return :contradicted }
-  if @misses.any(miss => miss.guess == guess) { :already_accused } else { none }
+  if @misses.any(miss => miss.rules_out(guess)) { :already_accused } else { none }
 }
 
 // Makes the move, unless it's refused.
@@ -347,6 +354,7 @@ spec fn is_after_accusing(after: Game, before: Game, guess: Change) -> Bool {
 
 fn Game.accuse(edit self, guess: Change) {
   proved require @outcome == :open
+  proved require every miss in @misses { not miss.rules_out(guess) }
   claim (@outcome == :solved) == is_right(@puzzle.value, guess)
   claim is_after_accusing(self, old self, guess)
 
