@@ -17,20 +17,27 @@ pub live shows_marks = @saved.value.shows_marks
 
 pub fn show_marks(is_on: Bool) { @saved.change(progress => progress.shows_marks = is_on) }
 
-// The moves that were made in a case. A view can't add to them, and so can't try a move for free.
-pub type History { moves: List<Move> }
+// A puzzle stays with its number, since another case's moves could unlock it.
+pub type Case { number: CaseNumber, pub readonly hidden: Frozen<Puzzle> }
 
-pub fn history(number: CaseNumber) -> History {
-  History { moves: @saved.value.attempts.get(number)?.moves else [] }
+pub fn Case.new(number: CaseNumber) -> Case {
+  Case { number, hidden: Frozen.of(casebook.open(number)) }
 }
 
-pub fn History.replay(self, hidden: Frozen<Puzzle>) -> Game { game.replay(hidden, @moves) }
+// The moves that were made in a case. A view can't add to them, and so can't try a move for free.
+pub type History { hidden: Frozen<Puzzle>, moves: List<Move> }
+
+pub fn history(case: Case) -> History {
+  History { hidden: case.hidden, moves: @saved.value.attempts.get(case.number)?.moves else [] }
+}
+
+pub fn History.replay(self) -> Game { game.replay(@hidden, @moves) }
 
 // The move is checked against the newest saved game, which another tab may have added to.
-pub fn play(number: CaseNumber, hidden: Frozen<Puzzle>, move: Move) {
+pub fn play(case: Case, move: Move) {
   @saved.change(progress => {
-    edit attempt = progress.attempts.get_or_insert(number, Attempt {})
-    var played = game.replay(hidden, attempt.moves)
+    edit attempt = progress.attempts.get_or_insert(case.number, Attempt {})
+    var played = game.replay(case.hidden, attempt.moves)
     if played.refusal(move) is none {
       played.play(move)
       attempt.moves.push(move)
@@ -40,8 +47,8 @@ pub fn play(number: CaseNumber, hidden: Frozen<Puzzle>, move: Move) {
 }
 
 // The best stars so far are kept.
-pub fn restart(number: CaseNumber) {
-  @saved.change(progress => progress.attempts.get_or_insert(number, Attempt {}).moves.clear())
+pub fn restart(case: Case) {
+  @saved.change(progress => progress.attempts.get_or_insert(case.number, Attempt {}).moves.clear())
 }
 
 pub fn stars(number: CaseNumber) -> Int { @saved.value.attempts.get(number)?.stars else 0 }

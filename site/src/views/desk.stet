@@ -14,9 +14,9 @@ import ./scene { Scene }
 import ./sheet_bar { SheetBar }
 
 pub view Desk(number: CaseNumber) {
-  live hidden = Frozen.of(casebook.open(number))
-  live history = progress.history(number)
-  live played = @history.replay(@hidden)
+  live case = progress.Case(number)
+  live history = progress.history(@case)
+  live played = @history.replay()
   var draft = as_draft(first_order(@played))
   var examined: Size? = none
 
@@ -30,7 +30,7 @@ pub view Desk(number: CaseNumber) {
   // Some moves run an order that the player didn't type, and the sheet then changes to show it.
   fn play(move: Move) {
     count_before = @played.orders.size
-    progress.play(number, @hidden, move)
+    progress.play(@case, move)
     if move is not :try_order(_) and @played.orders.get(count_before) is some(order) {
       show_order(order)
     }
@@ -50,12 +50,12 @@ pub view Desk(number: CaseNumber) {
     <section class="panel hero">
       <Scene played={@played}/>
       <div class="words">
-        <p class="eyebrow">"Case {number} · {@hidden.sheet.title}"</p>
+        <p class="eyebrow">"Case {number} · {@case.hidden.sheet.title}"</p>
         <h1 id="title" tabindex="-1">{brief.title(number)}</h1>
         if @played.is_over() {
-          <Ending number={number} played={@played} on.restart={progress.restart(number)}/>
+          <Ending number={number} played={@played} on.restart={progress.restart(@case)}/>
         } else {
-          <Brief number={number} hidden={@hidden}/>
+          <Brief number={number} hidden={@case.hidden}/>
         }
       </div>
     </section>
