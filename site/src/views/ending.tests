@@ -82,3 +82,14 @@ test "a case that's solved in another tab closes the dialog in this one" {
   first.click("Play again")
   expect first.count(css("dialog")) == 0
 }
+
+test "playing again in a tab that's out of date keeps the game that another tab has begun" {
+  tab = open_tab("/?case=2")
+  accuse(tab, "packing", "MAX(boxes, 5)")
+
+  // A tab that's frozen doesn't hear of what the others save.
+  begun = `{"attempts":[[2,{"moves":[{"try_order":[1,0]}],"stars":3}]]}`
+  tab.store(:local, "dessert-sheet-typo", begun, is_heard: false)
+  tab.click("Play again")
+  expect purse(tab) == "19 coins" and tab.texts(css(".outcome")) == ["1 bag", "$7, not $5"]
+}
