@@ -46,9 +46,12 @@ pub fn play(case: Case, move: Move) {
   })
 }
 
-// The best stars so far are kept.
+// The best stars so far are kept. So is an open game, which another tab may have begun.
 pub fn restart(case: Case) {
-  @saved.change(progress => progress.attempts.get_or_insert(case.number, Attempt {}).moves.clear())
+  @saved.change(progress => {
+    edit attempt = progress.attempts.get_or_insert(case.number, Attempt {})
+    if game.replay(case.hidden, attempt.moves).is_over() { attempt.moves.clear() }
+  })
 }
 
 pub fn stars(number: CaseNumber) -> Int { @saved.value.attempts.get(number)?.stars else 0 }
