@@ -93,3 +93,12 @@ test "playing again in a tab that's out of date keeps the game that another tab 
   tab.click("Play again")
   expect purse(tab) == "19 coins" and tab.texts(css(".outcome")) == ["1 bag", "$7, not $5"]
 }
+
+test "the question about giving up goes for good when another tab ends the game" {
+  (first, second) = (open_tab("/?case=2"), open_tab("/?case=2"))
+  first.click("Give up")
+  expect first.is_visible("Show me")
+  accuse(second, "packing", "MAX(boxes, 5)")
+  first.click("Play again")
+  expect not first.is_visible("Show me")
+}
