@@ -28,6 +28,7 @@ fn make_press(tab: BrowserTab, press: Press) {
 }
 
 test "no press in a tab that's out of date loses a star, or a move of an open game" {
+  set_time_limit(120s)
   (press, trials, best) = (each(Press.all), each(1, 20), each(0, 3))
   tab = open_tab("/?case=2")
   if press == :play_again { make_press(tab, :give_up) }

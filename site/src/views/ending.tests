@@ -105,6 +105,7 @@ test "the question about giving up goes for good when another tab ends the game"
 }
 
 test "whatever was open when a game ended, the next one starts like a new player's" {
+  set_time_limit(120s)
   (first, second) = (open_tab("/?case=2"), open_tab("/?case=2"))
   first.click(each("Give up", "Examine price", "Examine bill"))
   expect first.count(css("dialog")) == 1

@@ -4,7 +4,16 @@ import ../rules/game { Game, Move }
 import ./coins { Coins }
 
 pub view Options(played: Game, on.move: Move) {
+  var is_asking = false
   live slip_refusal = played.refusal(:find_slip)
+
+  // A task stops with its view, so the question goes if another tab ends the game.
+  task ask_to_give_up {
+    run while @is_asking
+
+    if await is_sure() { await on.move(:give_up) }
+    @is_asking = false
+  }
 
   <section class="panel options">
     <h2>"Stuck?"</h2>
@@ -28,9 +37,7 @@ pub view Options(played: Game, on.move: Move) {
       </p>
     </div>
     <div>
-      <button on.click={if await is_sure() { await on.move(:give_up) }}>
-        "Give up"
-      </button>
+      <button on.click={@is_asking = true}>"Give up"</button>
       <p>"Shows the typo, and unlocks the sheet."</p>
     </div>
     <dialog.ConfirmDialog/>
