@@ -16,12 +16,13 @@ pub view FormulaCell(played: Game, at: Size, order: List<Int>?, on.examine) {
   cell = played.puzzle.sheet.cells[at]
   own = cell.formula() else return
 
-  is_culprit = played.answer()?.change.cell == at
+  typo = if played.answer()?.change.cell == at { played.answer() } else { none }
+  shown = typo?.change.formula else own
 
   <div
     class="cell"
     class.cleared={not played.is_over() and @suspicion.is_cleared()}
-    class.culprit={is_culprit}
+    class.culprit={typo is not none}
   >
     <div class="heading">
       <b>{cell.name}</b>
@@ -30,21 +31,21 @@ pub view FormulaCell(played: Game, at: Size, order: List<Int>?, on.examine) {
       </span>
     </div>
     <div class="formula">
-      if is_culprit and played.answer() is some(typo) {
-        <FormulaText shown={typo.change.formula} marked={[typo.position]}/>
+      if typo is some(found) {
+        <FormulaText shown={shown} marked={[found.position]}/>
       } else if played.is_over() or not progress.shows_marks {
-        <FormulaText shown={own}/>
+        <FormulaText shown={shown}/>
       } else {
-        <FormulaText shown={own} marked={@suspicion.doubted_tokens()}/>
+        <FormulaText shown={shown} marked={@suspicion.doubted_tokens()}/>
       }
     </div>
     if @values is some(values) {
-      <Lamps lamps={switches.in_formula(own.expression, values)}/>
+      <Lamps lamps={switches.in_formula(shown.expression, values)}/>
     }
     if played.is_visible(at) or played.is_over() {
       <Readout played={played} at={at} order={order}/>
     }
-    if is_culprit { <span class="tag">"The typo"</span> }
+    if typo is not none { <span class="tag">"The typo"</span> }
     if not played.is_over() {
       <Tag suspicion={@suspicion}/>
       <button
