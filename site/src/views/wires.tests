@@ -19,3 +19,11 @@ test "there's a wire for each cell that a formula reads, and pointing at a cell 
   tab.hover("Examine price")
   expect tab.count(css(".wires path.lit")) == 4
 }
+
+test "the keyboard lights a cell's wires too" with test_tabs {
+  tab = open_tab("/?case=1")
+  tab.focus("Examine price")
+  expect tab.count(css(".wires path.lit")) == 4
+  tab.focus("Give up")
+  expect tab.count(css(".wires path.lit")) == 0
+}
