@@ -1,5 +1,6 @@
 import test_tabs { css, open_tab }
 import ../rules/bakery
+import ../rules/casebook
 
 test "a wire runs from the side of one cell to the side of the next" {
   // The boxes and the packing are both in the last of three rows.
@@ -26,4 +27,17 @@ test "the keyboard lights a cell's wires too" with test_tabs {
   expect tab.count(css(".wires path.lit")) == 4
   tab.focus("Give up")
   expect tab.count(css(".wires path.lit")) == 0
+}
+
+test "on every sheet, the focus and the pointer each light all of a cell's wires" with test_tabs {
+  set_time_limit(120s)
+  (number, is_pointing) = (each(1, 4, 7), each(true, false))
+  plan = casebook.counter(number).sheet()
+  tab = open_tab("/?case={number}")
+  for at, cell in plan.cells {
+    control: Text = if cell.content is :input(_) { cell.name } else { "Examine {cell.name}" }
+    if is_pointing { tab.hover(control) } else { tab.focus(control) }
+    readers = plan.formula_cells().count(other => plan.sources(other).has(at))
+    expect tab.count(css(".wires path.lit")) == plan.sources(at).size + readers
+  }
 }
