@@ -9,6 +9,7 @@ import ./wires { Wires }
 // A field that's blank, or doesn't hold a whole number, is none in `draft`.
 pub view Board(played: Game, edit draft: List<Int?>, on.examine: Size) {
   var pointed_at: Size? = none
+  var focused_at: Size? = none
   live typed = @draft.filter_map(amount => amount)
   live order: List<Int>? = if played.puzzle.sheet.is_legal(@typed) { @typed } else { none }
 
@@ -21,7 +22,7 @@ pub view Board(played: Game, edit draft: List<Int?>, on.examine: Size) {
       }
     </div>
     <div class="grid">
-      <Wires plan={plan} lit={@pointed_at}/>
+      <Wires plan={plan} lit={@pointed_at else @focused_at}/>
       for column in 0..=plan.last_column() {
         <div
           class="column"
@@ -35,6 +36,8 @@ pub view Board(played: Game, edit draft: List<Int?>, on.examine: Size) {
               class="slot"
               on.pointerenter={@pointed_at = at}
               on.pointerleave={@pointed_at = none}
+              on.focusin={@focused_at = at}
+              on.focusout={@focused_at = none}
             >
               match plan.cells[at].content {
                 :input(limits) => <InputCell
