@@ -27,6 +27,11 @@ test "spaces, capitals and a leading equals sign don't matter" {
   expect typed.text() == "IF(buns >= 7, ROUNDUP((pies + 1) * 3 / 2), 0)"
 }
 
+test "a no-break space, or a wide one, is a space too" {
+  typed = " = MAX( buns , 5 ) ".replace(" ", each("\u{a0}", "\u{202f}", "\u{3000}", " \u{a0} "))
+  expect reason(typed) == "It can be read." and answer(typed) == 7
+}
+
 test "a division has to state its rounding" {
   expect reason(each("buns / 2", "MAX(buns / 2, 1)", "ROUND(buns)", "ROUND(buns + 1 / 2)"))
     == division_help
