@@ -64,9 +64,15 @@ pub fn write(tokens: [Token]) -> Text {
 // Spaces and capitals don't matter, and nor does a spreadsheet's leading "=".
 pub fn read(text: Str) -> List<Token> {
   var input = scan.new(text), tokens = List<Token>()
-  _ = input.eat_token("=")
-  while input.skip_to_token() is not none { tokens.push(read_token(edit input)) }
+  if skip_spaces(edit input) == '=' { _ = input.eat("=") }
+  while skip_spaces(edit input) is not none { tokens.push(read_token(edit input)) }
   tokens
+}
+
+// Gives the character after them. The scanner's own skipping only knows ASCII's spaces.
+fn skip_spaces(edit input: scan.Scanner) -> Char? {
+  _ = input.eat_chars_while(c => c.is_space())
+  input.peek()
 }
 
 fn read_token(edit input: scan.Scanner) -> Token {
