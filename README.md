@@ -32,7 +32,7 @@ The proofs are about calls that return, so they don't rule out a panic.
 - Proved: in every puzzle, the complaint is a legal order whose totals come out wrong, and the typo is one of the allowed ones. The complaint's two figures are a wrong total for that order, and what it should have been.
 - Proved: for each allowed typo in any other cell, some legal order gives different totals, so the totals alone can tell the two apart.
 - These hold because each typo is checked against the legal orders as it's planted. It's proved that the check misses no legal order, and that it takes every allowed typo that is exposed, stays whole and can be told apart.
-- Proved: opening a case comes to an end. After 1,000 failed draws it would use the typo of its sheet's first story.
+- Proved: opening a case comes to an end. After 1,000 failed draws it would stop with a panic.
 - Only tested: that the nine stories' typos can be planted, and that a drawn case gets one of its own. The tests try a sample, and slow/every_case.stet finds that each of the 99,990 takes at most 100 draws.
 
 **A cell is cleared only when none of its allowed typos could explain the results so far.** The help lists the allowed typos.

@@ -6,7 +6,7 @@ import sha256
 import ../site/src/rules/casebook { CaseNumber }
 import ../site/src/rules/game
 
-// A tenth of what the page allows, so no case comes near its fallback.
+// A tenth of what the page allows, so no case comes near that limit.
 const tries = 100
 
 // Shared links and saved games name a case only by its number, so its typo and its complaint have

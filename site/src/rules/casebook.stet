@@ -95,7 +95,7 @@ pub fn open(number: CaseNumber) -> Puzzle {
   if story(number) is some(told) {
     plant_story(told)
   } else {
-    draw_or_retell(counter(number), number)
+    draw(counter(number).sheet(), number) else panic("a case drew no fair typo")
   }
 }
 
@@ -103,14 +103,6 @@ fn plant_story(told: Story) -> Puzzle {
   plan = told.counter.sheet()
   typo = typos.find(plan, told.cell, told.typo) else panic("a story's typo isn't allowed")
   puzzle.plant(plan, typo) else panic("a story's typo isn't fair")
-}
-
-// If the draw keeps failing, the case gets the typo of its sheet's first story.
-fn draw_or_retell(wanted: Counter, seed: Int, tries: Size = most_tries) -> Puzzle {
-  if draw(wanted.sheet(), seed, tries) is some(found) { return found }
-  plant_story(
-    stories.first_where(told => told.counter == wanted) else panic("a sheet has no story")
-  )
 }
 
 // Picks a token first and then a slip, or numbers would crowd out every other kind of typo.

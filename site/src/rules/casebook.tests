@@ -29,11 +29,6 @@ test "the drawn cases haven't changed" {
   ]
 }
 
-test "a case whose draws all fail gets the typo of its sheet's first story" {
-  (wanted, first_story) = each((Counter.shop, 1), (Counter.party, 4), (Counter.hotel, 7))
-  expect draw_or_retell(wanted, 10, tries: 0) == open(first_story)
-}
-
 test "any drawn case gets a typo of its own" (number: CaseNumber) {
   set_time_limit(120s)
   if number > stories.size { expect draw(counter(number).sheet(), number) == open(number) }
