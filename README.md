@@ -52,7 +52,7 @@ The proofs are about calls that return, so they don't rule out a panic.
 **The player finishes by naming the cell and typing what it really says.**
 - Proved: an open case is solved exactly when an accusation names the faulty cell, with a formula that fits the results and gives the locked copy's totals for every legal order. So `> 60` and `>= 61` both count.
 - Proved: text that reads as the true formula solves an open case for free, whatever was played before, and even with an empty purse.
-- Only tested: that each allowed typo can be typed in, which is tried for all of them. A player who uses only the results solves the nine stories and fifteen drawn cases within the purse.
+- Only tested: that each allowed typo can be typed in, which is tried for all of them. A player who uses only the results solves the nine stories and fifteen drawn cases within the purse. In slow/every_case.stet it solves each of the 1,269 puzzles that are drawn, with at least 7 coins left.
 
 **The prices are those above.**
 - Proved: the purse starts at 20 and never goes below zero. A trial costs exactly 1, the peek 2 and the slip 6, and no order is sold twice. A move that's refused changes nothing.

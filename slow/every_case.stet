@@ -5,6 +5,7 @@ import parallel
 import sha256
 import ../site/src/rules/casebook { CaseNumber }
 import ../site/src/rules/game
+import ./careful_player
 
 // A tenth of what the page allows, so no case comes near that limit.
 const tries = 100
@@ -27,9 +28,27 @@ fn draw_and_solve(number: CaseNumber) -> Text {
   "{number} {cell} {text} {unlocked.orders[0].map(amount => "{amount}").join(",")}\n"
 }
 
+// Many cases share a puzzle. The first case of each is played from its results alone.
+fn play_each_puzzle(numbers: [CaseNumber], lines: [Text]) {
+  var firsts = Map<(Text, Text), CaseNumber>()
+  for at, number in numbers {
+    typo_and_slip = lines[at].cut(' ').1 else panic("a line has only its number")
+    _ = firsts.get_or_insert((casebook.counter(number).name, typo_and_slip), number)
+  }
+
+  purses = parallel.map(firsts.values(), number => {
+    played = careful_player.play(casebook.open(number), number)
+    if played.outcome != :solved { panic("case {number} isn't solved within the purse") }
+    played.coins
+  })
+
+  least = purses.min() else panic("there are no puzzles")
+  Console.print("A careful player solves all {purses.size} puzzles, with {least} coins or more.")
+}
+
 fn main() -> u8 {
   first = casebook.stories.size + 1
-  numbers = List.filled_by(casebook.last_case - first + 1, at => first + at)
+  numbers = List.filled_by(casebook.last_case - first + 1, at => CaseNumber(first + at))
   lines = parallel.map(numbers, number => draw_and_solve(number))
   digest = codec.hex(sha256.sha256(lines.join("")))
   if digest != pinned_digest {
@@ -38,5 +57,6 @@ fn main() -> u8 {
   }
 
   Console.print("All {lines.size} drawn cases are as they were, and can be solved.")
+  play_each_puzzle(numbers, lines)
   0
 }

@@ -1,7 +1,5 @@
-import ./expression { Value }
+import /slow/careful_player
 import ./game { Game }
-import ./orders { Order }
-import ./sheet { Change }
 
 test "every story has the typo that it names" {
   number = each(1..=9)
@@ -39,37 +37,7 @@ test "drawn cases use every cell of the shop's sheet" {
   expect cells.size == bakery.shop.formula_cells().size
 }
 
-// Plays from what's on the screen alone. It tries the order that leaves the fewest typos at worst.
-fn best_order(plan: Sheet, left: [Change], candidates: [Order]) -> Order? {
-  candidates.min_by(order => {
-    var groups = Map<List<Value>, Int>()
-    for change in left {
-      groups.get_or_insert(plan.totals_with(change, order), 0) += 1
-    }
-
-    groups.values().max() else 0
-  })
-}
-
-fn play_carefully(number: CaseNumber) -> Game {
-  var played = Game(Frozen.of(open(number))), rng = random.new(number)
-  plan = counter(number).sheet()
-  legal = plan.legal_orders()
-  while played.coins > 0 {
-    left =
-      plan.formula_cells().flat_map(cell => played.suspicion(cell).left).map(typo => typo.change)
-    telling =
-      legal.first_where(order => left.any(other => puzzle.tells_apart(plan, left[0], other, order)))
-    if telling is some(order) {
-      played.play(:try_order(best_order(plan, left, [order] + rng.sample(legal, 60)) else order))
-    } else {
-      played.play(:accuse(left[0].cell, left[0].formula.text()))
-      break
-    }
-  }
-
-  played
-}
+fn play_carefully(number: CaseNumber) -> Game { careful_player.play(open(number), number) }
 
 test "a careful player solves every story without guessing, peeking or the slip" {
   set_time_limit(120s)
