@@ -10,13 +10,23 @@ You start with 20 coins. A trial costs 1, the peek 2, the order from the custome
 
 There are nine cases with stories, on three sheets. Cases 10 to 99,999 are drawn from their numbers, so a link such as `?case=4242` gives a friend the same one. Games are saved in the browser.
 
+## Questions for the owner
+
+1. **Should a formula win if the cell doesn't really say it?** Today it wins if it fits the results and no order's totals differ. Case 8 says `loads * 48`, and `loads * 49` solves it too, since both round to the same hours. 77 of the 1,269 puzzles have such a twin, with other values in the faulty cell. To demand the cell's own values would force a guess on anyone who has peeked elsewhere. To stop planting these typos would change case 8, and what old links and saves mean.
+2. **Should a case earn stars once its answer has been shown?** Today a player can give up, press Play again and type the answer for three stars, though the question about giving up says that they'll earn none. The alternative is to count only the first attempt.
+3. **Should the complaint and the baker's verdict clear cells?** Today only trials and the peek do. So a cell that only feeds the sugar can be accused, and fined, when the complaint is about the bill. A cell that the baker has called innocent can't be accused again, but still shows as a suspect. Counting both would be kinder, and would make each case start easier.
+4. **Should the list of cases include drawn ones?** Today they're saved, but only their links lead back to them.
+5. **Should a damaged save be reported?** Today one move that can't be read starts every case afresh, with no notice. The old text is kept in the browser, under `dessert-sheet-typo.unread`. The alternative is to tell the player, and drop only the damaged case.
+
+## Running it
+
 It's written in Stet, whose pages are experimental, and it has only been tried in Chromium.
 
     stet run --watch    # serves it at http://127.0.0.1:8080 (needs Node 22.15 or later)
     stet prove          # proves the claims
     stet test           # runs the tests, a few of them in Chromium
     stet release        # writes the site to site/dist
-    stet run slow/every_case.stet   # draws and solves every numbered case, in about 5 minutes
+    stet run slow/every_case.stet   # draws and solves every numbered case, in about 6 minutes
 
 ## The rules that it keeps
 
@@ -46,11 +56,11 @@ The proofs are about calls that return, so they don't rule out a panic.
 
 **An open case gives away no more than the complaint's figures and the results.** The verdict on a wrong accusation counts as a result.
 - Proved: take two open games on one sheet, with the same figures, results, peek and purse. Whatever their typos and slips are, they show the same readings and suspects, and refuse the same moves for the same reasons. Neither gives out its typo.
-- Checked by the compiler: no view can read the typo or the complaint's order, or play a move that doesn't go through the saved game. A new public function in the rules could still hand them over, so add any to `gives_nothing_away` in game.stet.
+- Checked by the compiler: no view can read the typo or the complaint's order, or play a move that doesn't go through that case's saved game. A new public function in the rules could still hand them over, so add any to `gives_nothing_away` in game.stet.
 - Only tested: the page itself. Two pairs of such cases are played side by side, and their screens are compared.
 
 **The player finishes by naming the cell and typing what it really says.**
-- Proved: an open case is solved exactly when an accusation names the faulty cell, with a formula that fits the results and gives the locked copy's totals for every legal order. So `> 60` and `>= 61` both count.
+- Proved: an open case is solved exactly when an accusation names the faulty cell, with a formula that fits the results and gives the locked copy's totals for every legal order. So `> 60` and `>= 61` both count, and so does a formula with other values that no total shows (question 1).
 - Proved: text that reads as the true formula solves an open case for free, whatever was played before, and even with an empty purse.
 - Only tested: that each allowed typo can be typed in, which is tried for all of them. A player who uses only the results solves the nine stories and fifteen drawn cases within the purse. In slow/every_case.stet it solves each of the 1,269 puzzles that are drawn, with at least 7 coins left.
 
@@ -61,13 +71,14 @@ The proofs are about calls that return, so they don't rule out a panic.
 - Proved: any other wrong accusation costs exactly 7. With fewer than 7 coins it empties the purse and loses the case, and no other move loses one but giving up.
 - Proved: a solved case has three stars from 15 coins, two from 8, and otherwise one.
 
-The lamps, saving, and all that the page draws are only tested. Page tests read the figures back, and cover two tabs, damaged saves and a phone's width.
+The lamps, saving, and all that the page draws are only tested. Page tests read the figures back, and cover two tabs, a tab that's out of date, damaged saves and a phone's width.
 
 ## Where the brief was silent
 
 - "One middle cell" is taken as one peek a case. It then shows that cell for every trial, past and future.
 - The complaint is a clue for the player, and doesn't count as a result until its slip is bought.
 - The slip isn't sold once a trial has given both of the complaint's figures, even by another order. To refuse it only for its own order would give that order away.
+- Play again keeps the best stars, and never wipes a game that another tab has begun.
 - The answers are in the page's code, so the lock won't stop someone with a debugger.
 
 ## The code

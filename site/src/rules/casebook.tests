@@ -1,5 +1,5 @@
 import /slow/careful_player
-import ./game { Game }
+import ./game { Game, Move }
 
 test "every story has the typo that it names" {
   number = each(1..=9)
@@ -49,4 +49,12 @@ test "a careful player solves drawn cases on each sheet in the same way" {
   set_time_limit(120s)
   played = play_carefully(drawn_case(each(Counter.all), each(0..5)))
   expect played.outcome == :solved and played.misses.is_empty()
+}
+
+// This is the README's first question for the owner.
+test "a formula with other values wins if no total shows them, unless the peek does" {
+  (hidden, minutes) = (Frozen.of(open(8)), 9)
+  twin = Move.accuse(minutes, "batches * 25 + loads * 49")
+  expect game.replay(hidden, [:find_slip, twin]).outcome == :solved
+  expect game.replay(hidden, [:find_slip, :peek(minutes)]).refusal(twin) == :contradicted
 }
