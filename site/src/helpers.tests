@@ -1,5 +1,7 @@
 // Steps that the page tests share.
-import test_tabs { BrowserTab, css }
+import test_tabs { BrowserTab, css, open_blank_tab }
+
+pub const storage_key = "dessert-sheet-typo"
 
 // Types an order into the shop's sheet, and runs it.
 pub fn run_order(tab: BrowserTab, cupcakes: Int, cakes: Int) {
@@ -16,4 +18,25 @@ pub fn accuse(tab: BrowserTab, cell: Str, text: Str) {
   tab.click("Examine {cell}")
   tab.type("What does it really say?", text)
   tab.click("Accuse {cell}")
+}
+
+pub fn give_up(tab: BrowserTab) {
+  tab.click("Give up")
+  tab.click("Show me")
+}
+
+pub fn open_with_save(address: Str, save: Str) -> BrowserTab {
+  tab = open_blank_tab()
+  tab.store(:local, storage_key, save)
+  tab.visit(address)
+  tab
+}
+
+// The stars that the list of cases gives this one.
+pub fn listed_stars(tab: BrowserTab, number: Int) -> Int {
+  tab.click("Cases")
+  expect tab.count(css("dialog a[href$='case={number}']")) == 1
+  stars = tab.count(css("dialog a[href$='case={number}'] .earned"))
+  tab.click("Close")
+  stars
 }

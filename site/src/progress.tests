@@ -1,9 +1,7 @@
-import test_tabs { BrowserTab, open_tab }
-import ./helpers { accuse, run_order }
+import test_tabs { BrowserTab, css, open_tab }
+import ./helpers { accuse, give_up, listed_stars, open_with_save, purse, run_order, storage_key }
 
 with test_tabs
-
-const storage_key = "dessert-sheet-typo"
 
 // Everything on the page that saves.
 type Press = run | peek | slip | miss | solve | give_up | marks | play_again
@@ -18,10 +16,7 @@ fn make_press(tab: BrowserTab, press: Press) {
     :slip => tab.click("Find the lost slip")
     :miss => accuse(tab, "packing", "MAX(boxes, 4)")
     :solve => accuse(tab, "packing", "MAX(boxes, 5)")
-    :give_up => {
-      tab.click("Give up")
-      tab.click("Show me")
-    }
+    :give_up => give_up(tab)
     :marks => tab.click("Mark where a typo still fits")
     :play_again => tab.click("Play again")
   }
@@ -41,4 +36,91 @@ test "no press in a tab that's out of date loses a star, or a move of an open ga
   kept = json.decode<Progress>(tab.stored(:local, storage_key) else "").attempts
   expect kept.get(1) == newer.attempts.get(1)
   expect kept.get(2) is some(played) and played.stars >= best and played.moves.starts_with(moves)
+}
+
+fn is_called_practice(tab: BrowserTab) -> Bool { tab.has_text(css(".eyebrow"), "Practice") }
+
+test "an answer that was shown on giving up earns no stars" {
+  tab = open_tab("/?case=2")
+  give_up(tab)
+  tab.click("Play again")
+  make_press(tab, :solve)
+  expect listed_stars(tab, 2) == 0
+  expect tab.texts(css(".result")) == ["Solved, with 20 coins left. The typo was in packing."]
+  expect tab.count(css(".hero .stars")) == 0
+  expect tab.texts(css(".practice"))
+    == ["Practice earns no stars, since this case's first game showed you the typo."]
+}
+
+test "a later game is called practice from before its first move, and after a reload" {
+  tab = open_tab("/?case=2")
+  expect not is_called_practice(tab)
+  give_up(tab)
+  expect not is_called_practice(tab) and tab.count(css(".practice")) == 0
+  tab.click("Play again")
+  expect is_called_practice(tab) and tab.count(css(".practice")) == 1
+  tab.reload()
+  expect is_called_practice(tab) and purse(tab) == "20 coins"
+}
+
+test "a case keeps the stars of its first game" {
+  tab = open_tab("/?case=2")
+  make_press(tab, :slip)
+  make_press(tab, :solve)
+  expect purse(tab) == "14 coins" and tab.count(css(".result .earned")) == 2
+  tab.click("Play again")
+  make_press(tab, :solve)
+  expect listed_stars(tab, 2) == 2
+}
+
+test "with no case number, the page passes over a case that was given up" {
+  tab = open_tab("/?case=1")
+  give_up(tab)
+  if each(false, true) { tab.click("Play again") }
+  tab.visit("/")
+  expect tab.texts(css("h1")) == ["Pocket Money"] and not is_called_practice(tab)
+  make_press(tab, :solve)
+  expect tab.count(css(".result .earned")) == 3 and listed_stars(tab, 2) == 3
+}
+
+test "in an old save, an open game is practice if its case has stars" {
+  trial = `{"moves":[{"try_order":[1,0]}],`
+  tab = open_with_save(
+    "/?case=2",
+    `{"attempts":[[2,` + trial + `"stars":1}],[1,` + trial + `"stars":0}]]}`,
+  )
+  expect purse(tab) == "19 coins" and is_called_practice(tab)
+  make_press(tab, :solve)
+  expect listed_stars(tab, 2) == 1 and tab.count(css(".hero .stars")) == 0
+
+  tab.visit("/")
+  expect tab.texts(css("h1")) == ["A Desert's Worth"]
+  expect purse(tab) == "19 coins" and not is_called_practice(tab)
+  accuse(tab, "icing", "IF(cakes >= 3, cakes * 4000, 100)")
+  expect listed_stars(tab, 1) == 3
+}
+
+test "in an old save, a first game that was given up or lost has ended" {
+  miss = Move.accuse(3, "cupcakes * 2 + cakes * 16")
+  spent = List.filled_by(14, cupcakes => Move.try_order([cupcakes, 0]))
+  moves: List<Move> = if each(true, false) { [:give_up] } else { spent + [miss] }
+  tab = open_with_save("/", `{"attempts":[[1,{"moves":` + json.encode(moves) + `,"stars":0}]]}`)
+  expect tab.texts(css("h1")) == ["Pocket Money"]
+  tab.visit("/?case=1")
+  expect not is_called_practice(tab)
+  tab.click("Play again")
+  expect is_called_practice(tab)
+  accuse(tab, "icing", "IF(cakes >= 3, cakes * 4000, 100)")
+  expect listed_stars(tab, 1) == 0
+}
+
+test "in an old save, an ending with fewer stars than its case has was practice" {
+  stars = each(2, 3)
+  moves = `["find_slip",{"accuse":[7,"MAX(boxes, 5)"]}]`
+  tab = open_with_save(
+    "/?case=2",
+    `{"attempts":[[2,{"moves":` + moves + `,"stars":` + "{stars}" + `}]]}`,
+  )
+  expect is_called_practice(tab) == (stars == 3) and listed_stars(tab, 2) == stars
+  expect tab.count(css(".result .earned")) == if stars == 3 { 0 } else { 2 }
 }
