@@ -1,12 +1,10 @@
 // What the browser remembers. A game is kept as its moves, and is rebuilt by playing them again.
 import json { Json }
 import storage
+import ./rules/attempt { Attempt }
 import ./rules/casebook { CaseNumber }
 import ./rules/game { Game, Move }
 import ./rules/puzzle { Puzzle }
-
-// The stars are kept too, so that listing the cases doesn't have to play them all.
-data Attempt is Json { moves: List<Move> = [], stars: Int = 0 }
 
 data Progress is Json { attempts: Map<Int, Attempt> = Map(), shows_marks: Bool = true }
 
@@ -35,23 +33,15 @@ pub fn History.replay(self) -> Game { game.replay(@hidden, @moves) }
 
 // The move is checked against the newest saved game, which another tab may have added to.
 pub fn play(case: Case, move: Move) {
-  @saved.change(progress => {
-    edit attempt = progress.attempts.get_or_insert(case.number, Attempt {})
-    var played = game.replay(case.hidden, attempt.moves)
-    if played.refusal(move) is none {
-      played.play(move)
-      attempt.moves.push(move)
-      attempt.stars = max(attempt.stars, played.stars())
-    }
-  })
+  @saved.change(
+    progress => progress.attempts.get_or_insert(case.number, Attempt()).play(case.hidden, move)
+  )
 }
 
-// The best stars so far are kept. So is an open game, which another tab may have begun.
 pub fn restart(case: Case) {
-  @saved.change(progress => {
-    edit attempt = progress.attempts.get_or_insert(case.number, Attempt {})
-    if game.replay(case.hidden, attempt.moves).is_over() { attempt.moves.clear() }
-  })
+  @saved.change(
+    progress => progress.attempts.get_or_insert(case.number, Attempt()).restart(case.hidden)
+  )
 }
 
 pub fn stars(number: CaseNumber) -> Int { @saved.value.attempts.get(number)?.stars else 0 }

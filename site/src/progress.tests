@@ -29,7 +29,8 @@ test "no press in a tab that's out of date loses a star, or a move of an open ga
   if press == :play_again { make_press(tab, :give_up) }
 
   moves = List.filled_by(trials, cupcakes => Move.try_order([cupcakes, 8]))
-  newer = Progress { attempts: Map.of([1, 2], number => (number, Attempt { moves, stars: best })) }
+  begun = json.decode<Attempt>(json.fill(`{"moves": ?, "stars": ?}`, moves, best))
+  newer = Progress { attempts: Map.of([1, 2], number => (number, begun)) }
   tab.store(:local, storage_key, json.encode(newer), is_heard: false)
   make_press(tab, press)
 
