@@ -6,17 +6,16 @@ A bakery's order sheet has started asking for a desert's worth of sugar. You can
 2. **Click a cell** to peek at its real value, or to try formulas against your results for free.
 3. **Accuse it,** by typing what it really says.
 
-You start with 20 coins. A trial costs 1, the peek 2, the order from the customer's lost slip 6, and a wrong accusation 7. Keep 15 for three stars, or 8 for two. A fine that you can't pay loses the case.
+You start with 20 coins. A trial costs 1, the peek 2, the order from the customer's lost slip 6, and a wrong accusation 7. Keep 15 for three stars, or 8 for two. A fine that you can't pay loses the case. Only a case's first game earns stars, and the rest are practice.
 
 There are nine cases with stories, on three sheets. Cases 10 to 99,999 are drawn from their numbers, so a link such as `?case=4242` gives a friend the same one. Games are saved in the browser.
 
 ## Questions for the owner
 
 1. **Should a formula win if the cell doesn't really say it?** Today it wins if it fits the results and no order's totals differ. Case 8 says `loads * 48`, and `loads * 49` solves it too, since both round to the same hours. 77 of the 1,269 puzzles have such a twin, with other values in the faulty cell. To demand the cell's own values would force a guess on anyone who has peeked elsewhere. To stop planting these typos would change case 8, and what old links and saves mean.
-2. **Should a case earn stars once its answer has been shown?** Today a player can give up, press Play again and type the answer for three stars, though the question about giving up says that they'll earn none. The alternative is to count only the first attempt.
-3. **Should the complaint and the baker's verdict clear cells?** Today only trials and the peek do. So a cell that only feeds the sugar can be accused, and fined, when the complaint is about the bill. A cell that the baker has called innocent can't be accused again, but still shows as a suspect. Counting both would be kinder, and would make each case start easier.
-4. **Should the list of cases include drawn ones?** Today they're saved, but only their links lead back to them.
-5. **Should a damaged save be reported?** Today one move that can't be read starts every case afresh, with no notice. The old text is kept in the browser, under `dessert-sheet-typo.unread`. The alternative is to tell the player, and drop only the damaged case.
+2. **Should the complaint and the baker's verdict clear cells?** Today only trials and the peek do. So a cell that only feeds the sugar can be accused, and fined, when the complaint is about the bill. A cell that the baker has called innocent can't be accused again, but still shows as a suspect. Counting both would be kinder, and would make each case start easier.
+3. **Should the list of cases include drawn ones?** Today they're saved, but only their links lead back to them.
+4. **Should a damaged save be reported?** Today one move that can't be read starts every case afresh, with no notice. The old text is kept in the browser, under `dessert-sheet-typo.unread`. The alternative is to tell the player, and drop only the damaged case.
 
 ## Running it
 
@@ -71,6 +70,12 @@ The proofs are about calls that return, so they don't rule out a panic.
 - Proved: any other wrong accusation costs exactly 7. With fewer than 7 coins it empties the purse and loses the case, and no other move loses one but giving up.
 - Proved: a solved case has three stars from 15 coins, two from 8, and otherwise one.
 
+**Only a case's first game earns stars.** It ends when it's solved, lost or given up, since each of those shows the typo. Every later game is practice, with the same purse, prices and rules. With no case number, the page opens the first case whose first game hasn't ended.
+- Proved: once a case's typo has been shown, no run of moves and Play agains changes its stars.
+- Proved: the move that ends a first game gives the case that game's stars, even none. Play again after an ending starts a practice game, and leaves an open game alone. No move turns practice into a first game, or the other way round.
+- In an old save, the first game has ended if the case has stars or its saved game is over. A finished game there is shown as the first, unless its case has more stars than it earned.
+- Only tested: that each tab plays on the newest save, and what the page calls practice. A browser that can't save forgets a first game at the next reload, as it does everything else.
+
 The lamps, saving, and all that the page draws are only tested. Page tests read the figures back, and cover two tabs, a tab that's out of date, damaged saves and a phone's width.
 
 ## Where the brief was silent
@@ -78,12 +83,12 @@ The lamps, saving, and all that the page draws are only tested. Page tests read 
 - "One middle cell" is taken as one peek a case. It then shows that cell for every trial, past and future.
 - The complaint is a clue for the player, and doesn't count as a result until its slip is bought.
 - The slip isn't sold once a trial has given both of the complaint's figures, even by another order. To refuse it only for its own order would give that order away.
-- Play again keeps the best stars, and never wipes a game that another tab has begun.
+- Play again never wipes a game that another tab has begun.
 - The answers are in the page's code, so the lock won't stop someone with a debugger.
 
 ## The code
 
-site/src/rules has the rules, with no vars or views. Read `formula`, `sheet`, `typos`, `puzzle`, `evidence` and `game` in that order. site/src/progress.stet saves each game as its moves, and site/src/views draws it, starting from `desk`. A change to a sheet or to the allowed typos changes the drawn cases, and so what old links and saves mean. A test pins three of them, and slow/every_case.stet pins them all.
+site/src/rules has the rules, with no vars or views. Read `formula`, `sheet`, `typos`, `puzzle`, `evidence`, `game` and `attempt` in that order. site/src/progress.stet saves each game as its moves, and site/src/views draws it, starting from `desk`. A change to a sheet or to the allowed typos changes the drawn cases, and so what old links and saves mean. A test pins three of them, and slow/every_case.stet pins them all.
 
 It uses Stet's look, dialogs and icons, and extra/data_table for both tables. These parts were left out:
 - data_table and its grid, for the sheet itself, which is a diagram of cards and wires and has no rows to sort or edit.

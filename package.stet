@@ -4,7 +4,7 @@ stet 56 sha384:658c0ceddce032c2ec93ad0d6c2df790ca35b82e3f3ce2910de0543e517042ed5
 limits site
   may connect to self
   // A view that played a move on a copy of the game could learn the answer for free.
-  only site/src/progress, site/src/rules/attempt, slow/ may use site/src/rules/game.Game.play, site/src/rules/game.replay
+  only site/src/rules/attempt, slow/ may use site/src/rules/game.Game.play, site/src/rules/game.replay
   only site/src/progress may use site/src/rules/attempt.stet
 
 ui site/

@@ -15,7 +15,7 @@ type Overlay = shelf | help
 view Page() {
   // This is worked out once, or solving a case would swap it for the next before its ending was
   // read.
-  var resumed = progress.first_unsolved()
+  var resumed = progress.first_unfinished()
   var overlay: Overlay? = none
   live number: CaseNumber? = if router.query("case") is some(text) {
     case_named(text)

@@ -31,7 +31,7 @@ test "a link to a case that doesn't exist says so" {
   expect tab.is_visible("cupcakes")
 }
 
-test "the list of cases shows the best stars of each, and opens one" {
+test "the list of cases shows the stars of each, and opens one" {
   tab = open_tab("/")
   accuse(tab, "icing", "IF(cakes >= 3, cakes * 4000, 100)")
   expect tab.texts(css("h1")) == ["A Desert's Worth"]
@@ -46,7 +46,7 @@ test "the list of cases shows the best stars of each, and opens one" {
   expect tab.texts(css("h1")) == ["A Desert's Worth"]
 }
 
-test "a player who comes back starts at the first case that they haven't solved" {
+test "a player who comes back starts at the first case that they haven't finished" {
   tab = open_tab("/")
   accuse(tab, "icing", "IF(cakes >= 3, cakes * 4000, 100)")
   expect open_tab("/").texts(css("h1")) == ["Pocket Money"]

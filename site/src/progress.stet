@@ -23,13 +23,15 @@ pub fn Case.new(number: CaseNumber) -> Case {
 }
 
 // The moves that were made in a case. A view can't add to them, and so can't try a move for free.
-pub type History { hidden: Frozen<Puzzle>, moves: List<Move> }
+pub type History { hidden: Frozen<Puzzle>, kept: Attempt }
 
 pub fn history(case: Case) -> History {
-  History { hidden: case.hidden, moves: @saved.value.attempts.get(case.number)?.moves else [] }
+  History { hidden: case.hidden, kept: @saved.value.attempts.get(case.number) else Attempt() }
 }
 
-pub fn History.replay(self) -> Game { game.replay(@hidden, @moves) }
+pub fn History.replay(self) -> Game { @kept.replay(@hidden) }
+
+pub fn History.is_practice(self, played: Game) -> Bool { @kept.is_practice(played) }
 
 // The move is checked against the newest saved game, which another tab may have added to.
 pub fn play(case: Case, move: Move) {
@@ -46,9 +48,14 @@ pub fn restart(case: Case) {
 
 pub fn stars(number: CaseNumber) -> Int { @saved.value.attempts.get(number)?.stars else 0 }
 
-pub fn first_unsolved() -> CaseNumber {
+// The first case whose first game hasn't ended.
+pub fn first_unfinished() -> CaseNumber {
   for number in 1..casebook.last_case {
-    if stars(number) == 0 { return number }
+    kept = @saved.value.attempts.get(number) else return number
+
+    // Opening a case is too slow to do for each one that's been played.
+    if kept.is_saved_as_ended() { continue }
+    if not kept.has_ended(Case(number).hidden) { return number }
   }
 
   casebook.last_case

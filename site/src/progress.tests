@@ -125,3 +125,32 @@ test "in an old save, an ending with fewer stars than its case has was practice"
   expect is_called_practice(tab) == (stars == 3) and listed_stars(tab, 2) == stars
   expect tab.count(css(".result .earned")) == if stars == 3 { 0 } else { 2 }
 }
+
+test "once one tab has shown the typo, no press in a tab that missed that changes the stars" {
+  set_time_limit(120s)
+  (ending, stars) = each((Move.give_up, 0), (Move.accuse(7, "MAX(boxes, 5)"), 2))
+  hidden = Case(2).hidden
+  var seen = Attempt()
+  seen.play(hidden, :find_slip)
+  seen.play(hidden, ending)
+  if each(false, true) { seen.restart(hidden) }
+
+  stale = open_tab("/?case=2")
+  newer = Progress { attempts: Map.of([2], number => (number, seen)) }
+  stale.store(:local, storage_key, json.encode(newer), is_heard: false)
+  make_press(stale, each(Press.all.filter(press => press != :play_again)))
+  if stale.is_visible("Close") { stale.click("Close") }
+  if stale.is_visible("Play again") { make_press(stale, :play_again) }
+  expect is_called_practice(stale)
+  make_press(stale, :solve)
+  expect listed_stars(stale, 2) == stars
+}
+
+test "a game that's restarted in one tab is practice in the other" {
+  (first, second) = (open_tab("/?case=2"), open_tab("/?case=2"))
+  give_up(first)
+  first.click("Play again")
+  expect is_called_practice(second)
+  make_press(second, :solve)
+  expect listed_stars(first, 2) == 0 and first.count(css(".hero .stars")) == 0
+}

@@ -1,53 +1,94 @@
-// What's kept of one case: the moves of its latest game, and its stars.
+// What's kept of one case: the moves of its latest game, and the stars of its first.
 import json { Json }
 import ./game { Game, Move }
 import ./puzzle { Puzzle }
 
-// The stars are kept too, so that listing the cases doesn't have to play them all.
-pub type Attempt { pub readonly moves: List<Move> = [], pub readonly stars: Int = 0 }
+// Old saves have no stage, and are all read as :first_game. So their stars and moves count too.
+type Stage = first_game | first_ending | practice
 
+// The stars are kept too, so that listing the cases doesn't have to play them all.
+pub type Attempt {
+  pub readonly moves: List<Move> = [],
+  pub readonly stars: Int = 0,
+  stage: Stage = :first_game,
+}
+
+pub Stage is Json
 pub Attempt is Json
 
 pub fn Attempt.new() -> Attempt { Attempt {} }
 
+pub fn Attempt.replay(self, hidden: Frozen<Puzzle>) -> Game { game.replay(hidden, @moves) }
+
 // Whether the case's first game has ended, which shows the typo.
-spec fn Attempt.has_ended(self, hidden: Frozen<Puzzle>) -> Bool {
-  @stars > 0 or game.replay(hidden, @moves).is_over()
+pub fn Attempt.has_ended(self, hidden: Frozen<Puzzle>) -> Bool {
+  @is_saved_as_ended() or @replay(hidden).is_over()
+}
+
+// This needs no puzzle, but misses an old save's first game that was lost or given up.
+pub fn Attempt.is_saved_as_ended(self) -> Bool { @stage != :first_game or @stars > 0 }
+
+// `played` is the game that the moves make. Stars that it didn't earn came from an earlier one.
+pub fn Attempt.is_practice(self, played: Game) -> Bool {
+  if not played.is_over() { return @is_saved_as_ended() }
+  @stage == :practice or @stars > played.stars()
 }
 
 // Makes the move in the latest game, unless it's refused.
 pub fn Attempt.play(edit self, hidden: Frozen<Puzzle>, move: Move) {
-  claim if (old self).has_ended(hidden) { @has_ended(hidden) and @stars == old @stars }
+  spec before = old self
+  spec latest = before.replay(hidden)
+  claim @moves == if latest.refusal(move) is none { before.moves + [move] } else { before.moves }
+  claim if before.has_ended(hidden) { @has_ended(hidden) and @stars == before.stars }
 
-  var played = game.replay(hidden, @moves)
+  // The first game ends just when it's over, and the case then has its stars.
+  claim if not before.has_ended(hidden) {
+    @is_saved_as_ended() == after(latest, move).is_over()
+      and if @is_saved_as_ended() { @stars == after(latest, move).stars() }
+  }
+
+  // No move turns practice into a first game, or the other way round.
+  claim @is_practice(after(latest, move)) == before.is_practice(latest)
+
+  played = @replay(hidden)
   if played.refusal(move) is not none { return }
-  played.play(move)
+  if @is_practice(played) { @stage = :practice }
   @moves.push(move)
-  @stars = max(@stars, played.stars())
+  next = after(played, move)
+  if @stage == :first_game and next.is_over() {
+    @stage = :first_ending
+    @stars = next.stars()
+  }
+}
+
+fn after(take played: Game, move: Move) -> Game {
+  played.play(move)
+  played
 }
 
 // An open game is kept, since another tab may have begun it.
 pub fn Attempt.restart(edit self, hidden: Frozen<Puzzle>) {
   claim @stars == old @stars and @has_ended(hidden) == (old self).has_ended(hidden)
+  claim if (old self).replay(hidden).is_over() {
+    @moves.is_empty() and @is_practice(Game(hidden))
+  } else {
+    identical(self, old self)
+  }
 
-  if game.replay(hidden, @moves).is_over() { @moves.clear() }
+  if not @replay(hidden).is_over() { return }
+  @moves.clear()
+  @stage = :practice
 }
 
-// Each step is a move, or none for Play again.
-spec fn Attempt.after(self, hidden: Frozen<Puzzle>, steps: [Move?]) -> Attempt {
-  step = steps.last() else return self
-  var later = @after(hidden, steps[..steps.size - 1])
-  if step is some(move) { later.play(hidden, move) } else { later.restart(hidden) }
-  later
-}
+// Once the typo has been shown, nothing that's played changes the case's stars. Each step is a
+// move, or none for Play again. This is here for its claim, since a proof fn can't make moves.
+fn Attempt.play_on(edit self, hidden: Frozen<Puzzle>, steps: [Move?]) {
+  spec seen = old self
+  claim if seen.replay(hidden).answer() is not none { @stars == seen.stars }
 
-// Once the typo has been shown, nothing that's played changes the case's stars.
-pub proof fn shown_typo_earns_nothing(seen: Attempt, hidden: Frozen<Puzzle>, steps: [Move?]) {
-  require game.replay(hidden, seen.moves).answer() is not none
-  claim seen.after(hidden, steps).stars == seen.stars
-  claim seen.after(hidden, steps).has_ended(hidden)
+  for step in steps {
+    invariant if seen.has_ended(hidden) { @has_ended(hidden) and @stars == seen.stars }
 
-  if steps.size > 0 {
-    shown_typo_earns_nothing(seen, hidden, steps[..steps.size - 1])
+    if step is some(move) { @play(hidden, move) } else { @restart(hidden) }
   }
 }

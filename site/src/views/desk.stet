@@ -9,6 +9,7 @@ import ./cell_file { CellFile }
 import ./ending { Ending }
 import ./notebook { Notebook }
 import ./options { Options }
+import ./practice_note { PracticeNote }
 import ./run_bar { RunBar }
 import ./scene { Scene }
 import ./sheet_bar { SheetBar }
@@ -17,6 +18,7 @@ pub view Desk(number: CaseNumber) {
   live case = progress.Case(number)
   live history = progress.history(@case)
   live played = @history.replay()
+  live is_practice = @history.is_practice(@played)
   var draft = as_draft(first_order(@played))
   var examined: Size? = none
 
@@ -50,12 +52,21 @@ pub view Desk(number: CaseNumber) {
     <section class="panel hero">
       <Scene played={@played}/>
       <div class="words">
-        <p class="eyebrow">"Case {number} · {@case.hidden.sheet.title}"</p>
+        <p class="eyebrow">
+          "Case {number} · {@case.hidden.sheet.title}"
+          if @is_practice { " · Practice" }
+        </p>
         <h1 id="title" tabindex="-1">{brief.title(number)}</h1>
         if @played.is_over() {
-          <Ending number={number} played={@played} on.restart={progress.restart(@case)}/>
+          <Ending
+            number={number}
+            played={@played}
+            is_practice={@is_practice}
+            on.restart={progress.restart(@case)}
+          />
         } else {
           <Brief number={number} hidden={@case.hidden}/>
+          if @is_practice { <PracticeNote/> }
         }
       </div>
     </section>

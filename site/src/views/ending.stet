@@ -1,18 +1,21 @@
 // How a case came out, and what the faulty cell really said.
+import ../progress
 import ../rules/casebook { CaseNumber }
 import ../rules/game { Game }
 import ./formula_text { FormulaText }
+import ./practice_note { PracticeNote }
 import ./stars { Stars }
 
-pub view Ending(number: CaseNumber, played: Game, on.restart) {
+pub view Ending(number: CaseNumber, played: Game, is_practice: Bool, on.restart) {
   typo = played.answer() else return
   cell = played.puzzle.sheet.cells[typo.change.cell]
   own = cell.formula() else return
 
   <p class="result">
-    if played.outcome == :solved { <Stars count={played.stars()}/> }
+    if played.outcome == :solved and not is_practice { <Stars count={progress.stars(number)}/> }
     <span>{summary(played)} " The typo was in " <b>{cell.name}</b> "."</span>
   </p>
+  if is_practice { <PracticeNote/> }
   <dl>
     <dt>"Should say"</dt>
     <dd><FormulaText shown={own} marked={[typo.position]}/></dd>

@@ -1,5 +1,5 @@
 import test_tabs { css, open_tab }
-import ../helpers { accuse, purse, run_order }
+import ../helpers { accuse, give_up, purse, run_order }
 import ../rules/game { Outcome }
 
 with test_tabs
@@ -104,17 +104,14 @@ test "the question about giving up goes for good when another tab ends the game"
   expect not first.is_visible("Show me")
 }
 
-test "whatever was open when a game ended, the next one starts like a new player's" {
+test "whatever was open when a game ended, the next one starts like any practice game" {
   set_time_limit(120s)
   (first, second) = (open_tab("/?case=2"), open_tab("/?case=2"))
   first.click(each("Give up", "Examine price", "Examine bill"))
   expect first.count(css("dialog")) == 1
   match each(Outcome.solved, Outcome.gave_up, Outcome.out_of_coins) {
     :solved => accuse(second, "packing", "MAX(boxes, 5)")
-    :gave_up => {
-      second.click("Give up")
-      second.click("Show me")
-    }
+    :gave_up => give_up(second)
     else => {
       for cupcakes in 0..14 { run_order(second, cupcakes, 8) }
       accuse(second, "packing", "MAX(boxes, 4)")
@@ -123,5 +120,9 @@ test "whatever was open when a game ended, the next one starts like a new player
 
   expect first.count(css("dialog")) == 0
   each(first, second).click("Play again")
-  expect first.screen() == open_tab("/?case=2", browser: "newcomer").screen()
+  other = open_tab("/?case=2", browser: "other")
+  give_up(other)
+  other.click("Play again")
+  other.reload()
+  expect first.screen() == other.screen()
 }

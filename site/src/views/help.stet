@@ -49,6 +49,7 @@ pub view Help(on.close) {
         </dl>
         <p>
           "Keep {game.coins_for_three_stars} for three stars, or {game.coins_for_two_stars} for two. A fine that you can't pay loses the case."
+          " Only a case's first game earns stars, and the rest are practice."
         </p>
       </section>
     </div>
