@@ -125,3 +125,45 @@ test "with an empty purse there are no more trials or peeks, but the case can be
   tab.press("enter")
   expect tab.attribute(css(".result .stars"), "aria-label") == "1 of 3 stars"
 }
+
+const from_bill = "price - discount + MAX(packing, 5)"
+
+test "a cell that the baker has called innocent is cleared, and leaves every count" {
+  tab = open_tab("/?case=2")
+  accuse(tab, "bill", from_bill)
+  expect tab.texts(css(".sheet-bar b")) == ["7 cells are suspects."]
+  expect tab.texts(css(".standing"))
+    == ["The baker cleared this cell, so none of its 8 possible typos is left."]
+  expect tab.count(css("dialog code mark")) == 0
+  tab.click("Close")
+  tab.reload()
+  expect purse(tab) == "13 coins" and tab.texts(css(".cleared .heading b")) == ["bill"]
+  expect tab.texts(css(".cleared .tag")) == ["Cleared"] and tab.count(css(".cleared mark")) == 0
+  expect tab.texts(css(".tally")) == ["308 of 316 possible typos left"]
+
+  run_order(tab, 1, 0)
+  expect status(tab) == "Trial 1 got bill wrong! It ruled out 306 typos, and cleared 5 cells."
+  expect tab.texts(css(".cell:not(.cleared) .heading b")) == ["price", "packing"]
+}
+
+test "a trial's line stays as it was when the baker clears a cell afterwards" {
+  tab = open_tab("/?case=2")
+
+  // With no discount, the bill could still be adding it on.
+  run_order(tab, 25, 0)
+  line = status(tab)
+  expect not tab.texts(css(".cleared .heading b")).has("bill")
+  accuse(tab, "bill", from_bill)
+  tab.click("Close")
+  expect tab.texts(css(".cleared .heading b")).has("bill") and purse(tab) == "12 coins"
+  expect status(tab) == line
+}
+
+test "an accusation that an order disproves clears only what that order clears" {
+  (accuser, tester) = (open_tab("/?case=2"), open_tab("/?case=2", browser: "other"))
+  accuse(accuser, "packing", "MAX(boxes, 4)")
+  accuser.click("Close")
+  run_order(tester, 0, 0)
+  expect purse(accuser) == "13 coins" and status(accuser) == status(tester)
+  expect accuser.texts(css(".tag")) == tester.texts(css(".tag"))
+}
