@@ -158,9 +158,21 @@ pub fn Game.answer(self) -> read Typo? {
   if @is_over() { @puzzle.planted } else { none }
 }
 
+// Whether this change could explain every result: the trials, the peek and the baker's verdicts.
+spec fn Game.could_be(self, change: Change) -> Bool {
+  evidence.explains_all(@puzzle.sheet, change, @trials()) and every miss in @misses {
+    miss.verdict != :wrong_cell or miss.guess.cell != change.cell
+  }
+}
+
+// Every tag, mark and count of suspects on the page comes from this.
 pub fn Game.suspicion(self, cell: Int) -> Suspicion {
   claim result.is_cleared() == every typo in typos.allowed(@puzzle.sheet) {
-    typo.change.cell != cell or not evidence.explains_all(@puzzle.sheet, typo.change, @trials())
+    typo.change.cell != cell or not @could_be(typo.change)
+  }
+
+  claim every typo in typos.allowed(@puzzle.sheet) {
+    result.left.has(typo) == (typo.change.cell == cell and @could_be(typo.change))
   }
 
   // The player is never told that the faulty cell is innocent.
