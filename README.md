@@ -13,9 +13,8 @@ There are nine cases with stories, on three sheets. Cases 10 to 99,999 are drawn
 ## Questions for the owner
 
 1. **Should a formula win if the cell doesn't really say it?** Today it wins if it fits the results and no order's totals differ. Case 8 says `loads * 48`, and `loads * 49` solves it too, since both round to the same hours. 77 of the 1,269 puzzles have such a twin, with other values in the faulty cell. To demand the cell's own values would force a guess on anyone who has peeked elsewhere. To stop planting these typos would change case 8, and what old links and saves mean.
-2. **Should the complaint and the baker's verdict clear cells?** Today only trials and the peek do. So a cell that only feeds the sugar can be accused, and fined, when the complaint is about the bill. A cell that the baker has called innocent can't be accused again, but still shows as a suspect. Counting both would be kinder, and would make each case start easier.
-3. **Should the list of cases include drawn ones?** Today they're saved, but only their links lead back to them.
-4. **Should a damaged save be reported?** Today one move that can't be read starts every case afresh, with no notice. The old text is kept in the browser, under `dessert-sheet-typo.unread`. The alternative is to tell the player, and drop only the damaged case.
+2. **Should the list of cases include drawn ones?** Today they're saved, but only their links lead back to them.
+3. **Should a damaged save be reported?** Today one move that can't be read starts every case afresh, with no notice. The old text is kept in the browser, under `dessert-sheet-typo.unread`. The alternative is to tell the player, and drop only the damaged case.
 
 ## Running it
 
@@ -45,8 +44,9 @@ The proofs are about calls that return, so they don't rule out a panic.
 - Only tested: that the nine stories' typos can be planted, and that a drawn case gets one of its own. The tests try a sample, and slow/every_case.stet finds that each of the 99,990 takes at most 100 draws.
 
 **A cell is cleared only when none of its allowed typos could explain the results so far.** The help lists the allowed typos.
-- Proved: a cell is cleared exactly when each of its allowed typos contradicts something that a trial or the peek showed.
+- Proved: a typo is left exactly when it fits all that the trials and the peek showed, and the baker hasn't said that the typo is in another cell. A cell is cleared exactly when none of its typos is left.
 - Proved: the faulty cell is never cleared, whatever is played.
+- Only tested: that a trial's line counts just what that trial added, whichever verdicts came before or after it.
 - Only tested: that the allowed typos are those in the help. The whole list for every cell of each sheet is compared with a separate plain model.
 
 **The locked copy shows only its totals, and one middle cell for a price.**
@@ -54,7 +54,7 @@ The proofs are about calls that return, so they don't rule out a panic.
 - Only tested, for every cell of each sheet: which cells are the totals, and which are in the middle.
 
 **An open case gives away no more than the complaint's figures and the results.** The verdict on a wrong accusation counts as a result.
-- Proved: take two open games on one sheet, with the same figures, results, peek and purse. Whatever their typos and slips are, they show the same readings and suspects, and refuse the same moves for the same reasons. Neither gives out its typo.
+- Proved: take two open games on one sheet, with the same figures, results, peek and purse. Whatever their typos and slips are, they show the same readings, suspects and trials' lines, and refuse the same moves for the same reasons. Neither gives out its typo.
 - Checked by the compiler: no view can read the typo or the complaint's order, or play a move that doesn't go through that case's saved game. A new public function in the rules could still hand them over, so add any to `gives_nothing_away` in game.stet.
 - Only tested: the page itself. Two pairs of such cases are played side by side, and their screens are compared.
 
@@ -65,7 +65,7 @@ The proofs are about calls that return, so they don't rule out a panic.
 
 **The prices are those above.**
 - Proved: the purse starts at 20 and never goes below zero. A trial costs exactly 1, the peek 2 and the slip 6, and no order is sold twice. A move that's refused changes nothing.
-- Proved: an accusation is turned away for free exactly when the game is over, its cell is cleared, has no formula or was called innocent by the baker, or its formula can't be read, is unchanged, contradicts a result or was already tried there.
+- Proved: an accusation is turned away for free exactly when the game is over, its cell is cleared or has no formula, or its formula can't be read, is unchanged, contradicts a result or was already tried there.
 - Proved: the baker says that the typo is in another cell only when it is, and nobody is then fined for that cell again.
 - Proved: any other wrong accusation costs exactly 7. With fewer than 7 coins it empties the purse and loses the case, and no other move loses one but giving up.
 - Proved: a solved case has three stars from 15 coins, two from 8, and otherwise one.

@@ -1,6 +1,6 @@
 // One attempt at a puzzle: the moves that a player can make, what they cost, and what they reveal.
 import json { Json }
-import ./evidence { Reading, Suspicion, Trial }
+import ./evidence { Findings, Reading, Suspicion, Trial }
 import ./orders { Order }
 import ./puzzle { Puzzle, Symptom }
 import ./sheet { Change, Sheet }
@@ -43,13 +43,11 @@ pub type Refusal =
 
 pub type Outcome = open | solved | gave_up | out_of_coins
 
-// An accusation that was wrong.
-pub data Miss { guess: Change, verdict: Verdict }
+// An accusation that was wrong, and how many trials had been run by then.
+pub data Miss { guess: Change, verdict: Verdict, trials_before: Size }
 
 // A verdict of the wrong cell holds for any formula in that cell.
-fn Miss.rules_out(self, guess: Change) -> Bool {
-  if @verdict == :wrong_cell { guess.cell == @guess.cell } else { guess == @guess }
-}
+fn Miss.clears(self, cell: Int) -> Bool { @verdict == :wrong_cell and @guess.cell == cell }
 
 pub type Game {
   pub readonly puzzle: Frozen<Puzzle>,
@@ -178,7 +176,21 @@ pub fn Game.suspicion(self, cell: Int) -> Suspicion {
   // The player is never told that the faulty cell is innocent.
   claim if cell == @puzzle.planted.change.cell { not result.is_cleared() }
 
-  evidence.suspicion(@puzzle.sheet, @puzzle.allowed, @trials(), cell)
+  found = evidence.suspicion(@puzzle.sheet, @puzzle.allowed, @trials(), cell)
+  if @is_called_innocent(cell) { Suspicion { ..found, left: [] } } else { found }
+}
+
+// Whether the baker has said that the typo is in another cell.
+pub fn Game.is_called_innocent(self, cell: Int) -> Bool { @misses.any(miss => miss.clears(cell)) }
+
+// What this trial added to the trials and verdicts that came before it.
+pub fn Game.findings(self, index: Size) -> Findings {
+  require index < @orders.size
+
+  earlier = @misses.filter(miss => miss.trials_before <= index)
+  open = @puzzle.allowed.filter(typo => not earlier.any(miss => miss.clears(typo.change.cell)))
+  trials = @trials()
+  evidence.findings(@puzzle.sheet, open, trials[..index], trials[index])
 }
 
 pub table price(move: Move) -> Int {
@@ -276,6 +288,7 @@ fn Game.accusation_refusal(self, cell: Size, text: Str) -> Refusal? {
   claim (result is none) == @may_accuse(cell, text)
 
   own = @puzzle.sheet.cells.get(cell)?.formula() else return :not_a_formula_cell
+  if @is_called_innocent(cell) { return :already_accused }
   if @suspicion(cell).is_cleared() { return :cleared }
   guess = @puzzle.sheet.read_change(cell, text) catch problem { return :unreadable(problem.reason) }
   if guess.formula.expression == own.expression {
@@ -285,7 +298,7 @@ fn Game.accusation_refusal(self, cell: Size, text: Str) -> Refusal? {
   }
 
   if not evidence.explains_all(@puzzle.sheet, guess, @trials()) { return :contradicted }
-  if @misses.any(miss => miss.rules_out(guess)) { :already_accused } else { none }
+  if @misses.any(miss => miss.guess == guess) { :already_accused } else { none }
 }
 
 // Makes the move, unless it's refused.
@@ -359,14 +372,15 @@ spec fn is_after_accusing(after: Game, before: Game, guess: Change) -> Bool {
   }
 
   is_fined
-    and after.misses == before.misses + [Miss { guess, verdict: found }]
+    and after.misses
+      == before.misses + [Miss { guess, verdict: found, trials_before: before.orders.size }]
     and after.orders
       == if found is :disproved(order) { before.orders + [order] } else { before.orders }
 }
 
 fn Game.accuse(edit self, guess: Change) {
   proved require @outcome == :open
-  proved require every miss in @misses { not miss.rules_out(guess) }
+  proved require not @is_called_innocent(guess.cell)
   claim (@outcome == :solved) == is_right(@puzzle.value, guess)
   claim is_after_accusing(self, old self, guess)
 
@@ -376,7 +390,7 @@ fn Game.accuse(edit self, guess: Change) {
     return
   }
 
-  @misses.push(Miss { guess, verdict: found })
+  @misses.push(Miss { guess, verdict: found, trials_before: @orders.size })
   if found is :disproved(order) { @orders.push(order) }
   if @coins < miss_price { @outcome = :out_of_coins }
   @coins = max(@coins - miss_price, 0)
@@ -404,6 +418,13 @@ pub proof fn gives_nothing_away(one: Game, other: Game, move: Move, order: Order
     first == second
   }
 
+  claim every index in 0..one.orders.size {
+    if one.findings(index) returns first and other.findings(index) returns second {
+      first == second
+    }
+  }
+
+  claim one.is_called_innocent(cell) == other.is_called_innocent(cell)
   claim one.is_visible(cell) == other.is_visible(cell)
   claim one.answer() == other.answer()
     and one.is_over() == other.is_over()

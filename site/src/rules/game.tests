@@ -109,6 +109,43 @@ test "whatever is played, the faulty cell stays a suspect and can be named" (mov
   expect game.outcome == :solved
 }
 
+// Each of the accusations makes up for the typo from another cell.
+type Clue = order(cupcakes: u8, cakes: u8) | blame_bill | blame_boxes
+type Clues = List<Clue> where it.size <= 6
+
+fn typos_left(game: Game) -> Int {
+  shop.formula_cells().sum(cell => game.suspicion(cell).left.size)
+}
+
+fn cleared_cells(game: Game) -> List<Size> {
+  shop.formula_cells().filter(cell => game.suspicion(cell).is_cleared())
+}
+
+test "a trial is credited with just what it changed, whichever verdicts come before or after" (
+  clues: Clues,
+) {
+  set_time_limit(120s)
+  var game = after([]), lines = List<Findings>()
+  for clue in clues {
+    (left, cleared) = (typos_left(game), cleared_cells(game))
+    game.play(match clue {
+      :order(cupcakes, cakes) => :try_order([25 + Int(cupcakes) % 5, Int(cakes) % 2])
+      :blame_bill => :accuse(bill, "price - discount + MAX(packing, 5)")
+      :blame_boxes => :accuse(4, "MAX(ROUNDUP(cupcakes / 6) + cakes, 5)")
+    })
+
+    if game.orders.size > lines.size {
+      lines.push(Findings {
+        ruled_out: left - typos_left(game),
+        cleared: cleared_cells(game).filter(cell => not cleared.has(cell)),
+      })
+    }
+  }
+
+  expect game.misses.all(miss => cleared_cells(game).has(miss.guess.cell))
+  expect List.filled_by(lines.size, index => game.findings(index)) == lines
+}
+
 // A generated Move is nearly always refused. Each of these picks from what's on the sheet.
 type Step = run(u16) | look(u8) | buy_slip | accuse_suspect(u16)
 type Steps = List<Step> where it.size <= 24

@@ -5,6 +5,9 @@ with test_tabs
 
 const field = "What does it really say?"
 
+// In case 2, this gives the locked copy's totals from the wrong cell.
+const from_bill = "price - discount + MAX(packing, 5)"
+
 fn advice_on(tab: BrowserTab) -> Text { tab.texts(css("#advice")).join("") }
 
 test "a guess is checked against each trial as it's typed, for free" {
@@ -52,7 +55,7 @@ test "a wrong accusation that clears its own cell is still explained" {
 
 test "the right totals from the wrong cell are fined, and run no order" {
   tab = open_tab("/?case=2")
-  accuse(tab, "bill", "price - discount + MAX(packing, 5)")
+  accuse(tab, "bill", from_bill)
   expect advice_on(tab)
     == "Wrong, and it cost you 7 coins. That gives the same totals as the locked copy, but the typo is in another cell."
   tab.click("Close")
@@ -61,7 +64,7 @@ test "the right totals from the wrong cell are fined, and run no order" {
 
 test "a cell that the baker has called innocent can't cost a second fine" {
   tab = open_tab("/?case=2")
-  accuse(tab, "bill", "price - discount + MAX(packing, 5)")
+  accuse(tab, "bill", from_bill)
   tab.type(field, each("(price - discount) + MAX(packing, 5)", "price + discount + packing"))
   tab.press("enter")
   expect purse(tab) == "13 coins" and tab.is_disabled("Accuse bill")
@@ -125,8 +128,6 @@ test "with an empty purse there are no more trials or peeks, but the case can be
   tab.press("enter")
   expect tab.attribute(css(".result .stars"), "aria-label") == "1 of 3 stars"
 }
-
-const from_bill = "price - discount + MAX(packing, 5)"
 
 test "a cell that the baker has called innocent is cleared, and leaves every count" {
   tab = open_tab("/?case=2")

@@ -28,7 +28,9 @@ pub view CellFile(played: Game, at: Size, edit guess: Text, on.move: Move, on.cl
         <b>"It should say"</b>
         <div class="intended"><FormulaText shown={own} marked={@marked}/></div>
         <p class="standing">
-          if @suspicion.is_cleared() {
+          if played.is_called_innocent(at) {
+            "The baker cleared this cell, so none of its {@suspicion.allowed_count} possible typos is left."
+          } else if @suspicion.is_cleared() {
             "Cleared. None of its {@suspicion.allowed_count} possible typos explains your results."
           } else {
             "{@suspicion.left.size} of its {@suspicion.allowed_count} possible typos could explain your results so far."

@@ -16,7 +16,7 @@ pub view Help(on.close) {
       </li>
       <li>
         <b>"Narrow it down."</b>
-        " A cell is cleared only when none of its possible typos could explain your results. Right answers clear cells too."
+        " A cell is cleared only when none of its possible typos could explain your results. Right answers clear cells too, and so does the baker's word that the typo is in another cell."
       </li>
       <li>
         <b>"Name the cell."</b>

@@ -1,6 +1,5 @@
 // The bar under the sheet, which runs the order and says what came of it.
 import icons { Icon }
-import ../rules/evidence
 import ../rules/game { Game }
 import ../rules/sheet { Sheet }
 import ../wording
@@ -42,10 +41,9 @@ pub view RunBar(played: Game, draft: List<Int?>) {
 
 view Result(played: Game, index: Size) {
   plan = played.puzzle.sheet
-  trials = played.trials()
-  trial = trials.get(index) else return
+  trial = played.trials().get(index) else return
   wrong = trial.wrong_cells(plan)
-  found = evidence.findings(plan, played.puzzle.allowed, trials[..index], trial)
+  found = played.findings(index)
 
   if wrong.is_empty() {
     <b class="success">"Trial {index + 1} came out right."</b>
