@@ -154,3 +154,79 @@ test "a game that's restarted in one tab is practice in the other" {
   make_press(second, :solve)
   expect listed_stars(first, 2) == 0 and first.count(css(".hero .stars")) == 0
 }
+
+const damaged_in_case_3 = `{"attempts":[[1,{"moves":[],"stars":3}],[2,{"moves":[{"try_order":[1,0]}],"stars":0}],[3,{"moves":[{"juggle":1}],"stars":2}]],"shows_marks":false}`
+
+const lost_play = "Some saved play was lost, since it couldn't be read."
+
+fn notice(tab: BrowserTab) -> Text { tab.texts(css(".loss p")).join("") }
+
+fn expect_only_case_3_is_new(tab: BrowserTab) {
+  tab.visit("/?case=3")
+  expect purse(tab) == "20 coins" and not is_called_practice(tab) and listed_stars(tab, 3) == 0
+  tab.visit("/?case=2")
+  expect listed_stars(tab, 1) == 3
+  expect purse(tab) == "19 coins" and tab.texts(css(".outcome")) == ["1 bag", "$7, not $5"]
+  expect not tab.is_checked("Mark where a typo still fits")
+}
+
+test "only the damaged case starts afresh, and a notice names it until it's dismissed" {
+  tab = open_with_save("/", damaged_in_case_3)
+  expect_only_case_3_is_new(tab)
+  expect notice(tab) == "{lost_play} Case 3 has started afresh."
+  tab.click("Dismiss")
+  expect notice(tab) == ""
+  tab.reload()
+  expect notice(tab) == ""
+  expect_only_case_3_is_new(tab)
+  expect tab.stored(:local, "{storage_key}.unread") == damaged_in_case_3
+}
+
+test "a save that's unreadable throughout starts every case afresh, and says so" {
+  save = each(`{"attempts":[[1,`, "crumbs", "", "[]")
+  tab = open_with_save("/", save)
+  expect notice(tab) == lost_play
+  expect tab.texts(css("h1")) == ["A Desert's Worth"] and purse(tab) == "20 coins"
+  tab.click("Dismiss")
+  tab.reload()
+  expect notice(tab) == "" and tab.stored(:local, "{storage_key}.unread") == save
+}
+
+test "with nothing saved, or a sound save, there's no notice" {
+  expect notice(open_tab("/", browser: "new")) == ""
+  tab = open_with_save("/", damaged_in_case_3.replace(`{"juggle":1}`, `"give_up"`))
+  run_order(tab, 2, 0)
+  expect notice(tab) == "" and tab.stored_keys(:local) == [storage_key]
+}
+
+test "the notice outlasts play and a reload, and is dismissed for every tab" {
+  first = open_with_save("/?case=3", damaged_in_case_3)
+  run_order(first, 1, 0)
+  first.reload()
+  second = open_tab("/")
+  expect notice(first) == "{lost_play} Case 3 has started afresh."
+    and notice(second) == notice(first)
+  second.click("Dismiss")
+  expect notice(first) == "" and purse(first) == "19 coins"
+  expect first.stored(:local, "{storage_key}.unread") == damaged_in_case_3
+}
+
+test "a tab that missed the damage keeps the other cases and the old text, whatever is pressed" {
+  set_time_limit(120s)
+  press = each(Press.all)
+  tab = open_tab("/?case=2")
+  if press == :play_again { give_up(tab) }
+  tab.store(:local, storage_key, damaged_in_case_3, is_heard: false)
+  make_press(tab, press)
+  tab.reload()
+  expect listed_stars(tab, 1) == 3 and notice(tab) == "{lost_play} Case 3 has started afresh."
+  expect tab.stored(:local, "{storage_key}.unread") == damaged_in_case_3
+}
+
+test "dismissing a notice doesn't dismiss newer damage that it didn't show" {
+  tab = open_with_save("/", damaged_in_case_3)
+  worse = damaged_in_case_3.replace("try_order", "fry_order")
+  tab.store(:local, storage_key, worse, is_heard: false)
+  tab.click("Dismiss")
+  expect notice(tab) == "{lost_play} Cases 2 and 3 have started afresh."
+}
