@@ -1,12 +1,10 @@
 // What the browser remembers. A game is kept as its moves, and is rebuilt by playing them again.
-import json { Json }
 import storage
 import ./rules/attempt { Attempt }
 import ./rules/casebook { CaseNumber }
 import ./rules/game { Game, Move }
 import ./rules/puzzle { Puzzle }
-
-data Progress is Json { attempts: Map<Int, Attempt> = Map(), shows_marks: Bool = true }
+import ./save { Progress }
 
 live saved = storage.slot("dessert-sheet-typo", Progress {})
 
