@@ -14,7 +14,6 @@ There are nine cases with stories, on three sheets. Cases 10 to 99,999 are drawn
 
 1. **Should a formula win if the cell doesn't really say it?** Today it wins if it fits the results and no order's totals differ. Case 8 says `loads * 48`, and `loads * 49` solves it too, since both round to the same hours. 77 of the 1,269 puzzles have such a twin, with other values in the faulty cell. To demand the cell's own values would force a guess on anyone who has peeked elsewhere. To stop planting these typos would change case 8, and what old links and saves mean.
 2. **Should the list of cases include drawn ones?** Today they're saved, but only their links lead back to them.
-3. **Should a damaged save be reported?** Today one move that can't be read starts every case afresh, with no notice. The old text is kept in the browser, under `dessert-sheet-typo.unread`. The alternative is to tell the player, and drop only the damaged case.
 
 ## Running it
 
@@ -76,6 +75,12 @@ The proofs are about calls that return, so they don't rule out a panic.
 - In an old save, the first game has ended if the case has stars or its saved game is over. A finished game there is shown as the first, unless its case has more stars than it earned.
 - Only tested: that each tab plays on the newest save, and what the page calls practice. A browser that can't save forgets a first game at the next reload, as it does everything else.
 
+**Damage to one saved case never costs another.** Only a case that can't be read starts afresh, and it then has a first game again. The other cases and the marks switch are kept, even if the save has lost a bracket or been cut short.
+- A notice says that play was lost, and names each case whose number can be read. It stays, through reloads and in every tab, until it's dismissed.
+- Before damaged text is written over, it's copied to `dessert-sheet-typo.unread`, if the browser has room.
+- Damage that leaves a sound save, such as one changed digit, can't be noticed. If two saved cases have one number, the first is kept and the notice is shown.
+- Only tested: all of this. The tests change each character of each case, put drawn junk in its place, and cut the save short at every length.
+
 The lamps, saving, and all that the page draws are only tested. Page tests read the figures back, and cover two tabs, a tab that's out of date, damaged saves and a phone's width.
 
 ## Where the brief was silent
@@ -88,10 +93,10 @@ The lamps, saving, and all that the page draws are only tested. Page tests read 
 
 ## The code
 
-site/src/rules has the rules, with no vars or views. Read `formula`, `sheet`, `typos`, `puzzle`, `evidence`, `game` and `attempt` in that order. site/src/progress.stet saves each game as its moves, and site/src/views draws it, starting from `desk`. A change to a sheet or to the allowed typos changes the drawn cases, and so what old links and saves mean. A test pins three of them, and slow/every_case.stet pins them all.
+site/src/rules has the rules, with no vars or views. Read `formula`, `sheet`, `typos`, `puzzle`, `evidence`, `game` and `attempt` in that order. site/src/progress.stet saves each game as its moves, site/src/save.stet reads them back, and site/src/views draws the game, starting from `desk`. A change to a sheet or to the allowed typos changes the drawn cases, and so what old links and saves mean. A test pins three of them, and slow/every_case.stet pins them all.
 
 It uses Stet's look, dialogs and icons, and extra/data_table for both tables. These parts were left out:
 - data_table and its grid, for the sheet itself, which is a diagram of cards and wires and has no rows to sort or edit.
 - code_view and its CodeField, since a formula is one line, needs marks on single tokens, and is sent by Enter.
 - diff_view, since the ending compares just one token.
-- toasts, since a trial's result should stay on the screen.
+- toasts, since a trial's result should stay on the screen. The notice of lost play isn't one either, since it follows the save, through reloads and other tabs.

@@ -5,6 +5,7 @@ import ./progress
 import ./rules/casebook { CaseNumber }
 import ./views/desk { Desk }
 import ./views/help { Help }
+import ./views/loss_notice { LossNotice }
 import ./views/shelf { Shelf }
 
 // With this, the built site works from any folder.
@@ -33,6 +34,9 @@ view Page() {
         <Icon name={icons.book_open}/>"How to play"
       </button>
     </header>
+    if progress.lost is some(cases) {
+      <LossNotice cases={cases} on.dismiss={progress.dismiss_loss()}/>
+    }
     if @number is some(number) {
       <Desk key={number} number={number}/>
     } else {

@@ -6,12 +6,32 @@ import ./rules/game { Game, Move }
 import ./rules/puzzle { Puzzle }
 import ./save { Progress }
 
-live saved = storage.slot("dessert-sheet-typo", Progress {})
+const storage_key = "dessert-sheet-typo"
+
+live saved = storage.slot(storage_key, Progress {}, from_text: text => save.read(text).progress)
+
+// Every save goes through here, so that damaged text is copied before it's written over.
+fn change(make_change: pure fn(edit Progress)) {
+  if Storage.get(:local, storage_key) is some(text) and save.read(text).is_damaged {
+    _ = Storage.set(:local, "{storage_key}.unread", text)
+  }
+
+  @saved.change(make_change)
+}
+
+// The cases to name in a notice that saved play was lost, or none if there's nothing to tell.
+pub live lost = @saved.value.lost
+
+// A tab that's out of date mustn't dismiss a loss that it hasn't shown.
+pub fn dismiss_loss() {
+  shown = @lost
+  change(progress => if progress.lost == shown { progress.lost = none })
+}
 
 // Turning the marks off makes a harder game.
 pub live shows_marks = @saved.value.shows_marks
 
-pub fn show_marks(is_on: Bool) { @saved.change(progress => progress.shows_marks = is_on) }
+pub fn show_marks(is_on: Bool) { change(progress => progress.shows_marks = is_on) }
 
 // A puzzle stays with its number, since another case's moves could unlock it.
 pub type Case { number: CaseNumber, pub readonly hidden: Frozen<Puzzle> }
@@ -33,15 +53,13 @@ pub fn History.is_practice(self, played: Game) -> Bool { @kept.is_practice(playe
 
 // The move is checked against the newest saved game, which another tab may have added to.
 pub fn play(case: Case, move: Move) {
-  @saved.change(
+  change(
     progress => progress.attempts.get_or_insert(case.number, Attempt()).play(case.hidden, move)
   )
 }
 
 pub fn restart(case: Case) {
-  @saved.change(
-    progress => progress.attempts.get_or_insert(case.number, Attempt()).restart(case.hidden)
-  )
+  change(progress => progress.attempts.get_or_insert(case.number, Attempt()).restart(case.hidden))
 }
 
 pub fn stars(number: CaseNumber) -> Int { @saved.value.attempts.get(number)?.stars else 0 }

@@ -1,6 +1,6 @@
 import json
 import test_tabs { BrowserTab, css, open_tab }
-import ./helpers { accuse, give_up, listed_stars, open_with_save, purse, run_order, storage_key }
+import ./helpers { accuse, give_up, listed_stars, open_with_save, purse, run_order }
 
 with test_tabs
 

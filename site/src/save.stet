@@ -1,7 +1,107 @@
-// What's saved in the browser, and how its text is read.
+// What's saved in the browser, and how to read as much of it as can be read.
 import json { Json }
 import ./rules/attempt { Attempt }
+import ./rules/casebook { CaseNumber }
 
-pub data Progress is Json { attempts: Map<Int, Attempt> = Map(), shows_marks: Bool = true }
+pub data Progress is Json {
+  attempts: Map<Int, Attempt> = Map(),
+  shows_marks: Bool = true,
+  // This is some from when play is lost until the player dismisses the notice. It lists the lost
+  // cases whose numbers could be read.
+  lost: List<Int>? = none,
+}
 
-pub fn read(text: Str) -> Progress { json.try_decode<Progress>(text) else Progress {} }
+pub data Recovered { progress: Progress, is_damaged: Bool }
+
+pub fn read(text: Str) -> Recovered {
+  progress = json.decode_saved<Progress>(text) catch _ { return read_case_by_case(text) }
+  Recovered { progress, is_damaged: false }
+}
+
+// Each case is read by itself, so that damage to one can't cost another.
+fn read_case_by_case(text: Str) -> Recovered {
+  outline = decode<Outline>(text, ["attempts", "shows_marks"])
+  var progress = outline?.settings() else find_settings(text), unread = List<Text>()
+  for entry in outline?.cases() else find_cases(text) {
+    if decode<(Int, Attempt)>(entry, ["moves", "stars"]) is some((number, kept))
+        and not progress.attempts.has(number) {
+      progress.attempts[number] = kept
+    } else {
+      unread.push(entry)
+    }
+  }
+
+  is_damaged = outline is none or not unread.is_empty()
+  if is_damaged {
+    var named = Set.of(progress.lost else [])
+    for entry in unread {
+      if number_of(entry) is some(number) and not progress.attempts.has(number) {
+        named.add(number)
+      }
+    }
+
+    progress.lost = named.keys().sorted()
+  }
+
+  Recovered { progress, is_damaged }
+}
+
+// A Progress whose cases are still text, such as [2,{"moves":[],"stars":0}].
+data Outline is Json {
+  attempts: List<json.RawJson> = [],
+  shows_marks: Bool = true,
+  lost: List<Int>? = none,
+}
+
+fn Outline.settings(self) -> Progress { Progress { shows_marks: @shows_marks, lost: @lost } }
+
+fn Outline.cases(self) -> List<Text> { @attempts.map(entry => entry.json()) }
+
+// An unknown name may be a later version's. But if one that's always written is missing too, it has
+// been garbled, and its default would lose play without a word.
+fn decode<T: Json + Owned>(text: Str, always_written: [Str]) -> T? {
+  if always_written.all(name => text.contains(json.quote(name))) { return json.try_decode<T>(text) }
+  json.decode_strict<T>(text) catch _ { return none }
+}
+
+fn number_of(entry: Str) -> CaseNumber? {
+  CaseNumber.of(try (try entry.strip_prefix("[")).cut(',').0.trim().to_int())
+}
+
+// The rest is for a save that isn't even JSON, as when it's lost a bracket or been cut short.
+
+// Nothing else that's saved has this in it, since a move is only saved if its formula can be read.
+const case_opening = `{"moves"`
+
+fn find_cases(text: Str) -> List<Text> {
+  parts = text.split_text(case_opening).list()
+  var found = List<Text>()
+  for at in 1..parts.size {
+    number = parts[at - 1].cut_last('[').1 else continue
+    found.push(first_list("[{number}{case_opening}{parts[at]}"))
+  }
+
+  found
+}
+
+fn find_settings(text: Str) -> Progress {
+  Progress {
+    shows_marks: not after_name(text, "shows_marks").starts_with("false"),
+    lost: json.try_decode<List<Int>>(first_list(after_name(text, "lost"))),
+  }
+}
+
+fn after_name(text: Str, name: Str) -> Str { text.cut_text("\"{name}\":").1?.trim() else "" }
+
+// The text up to where its first square bracket is closed, or all of it if that never is.
+fn first_list(text: Str) -> Str {
+  var depth = 0
+  for at, byte in text.bytes {
+    if byte == '[' { depth += 1 }
+    if byte != ']' { continue }
+    depth -= 1
+    if depth == 0 { return text[..at + 1] }
+  }
+
+  text
+}

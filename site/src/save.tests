@@ -29,12 +29,19 @@ fn span_of(number: Int) -> (Size, Size) {
   (start, start + entry.size)
 }
 
-fn expect_others_kept(found: Progress, damaged: Int) {
+fn expect_others_kept(recovered: Recovered, damaged: Int) {
+  found = recovered.progress
   for number, kept in sound_save().attempts {
     if number != damaged { expect found.attempts.get(number) == kept }
   }
 
   expect not found.shows_marks
+
+  // The player hears of any case that's gone, and never that a sound one is.
+  expect (found.lost is not none) == recovered.is_damaged
+  expect recovered.is_damaged or found.attempts.size == numbers.size
+  expect (found.lost else []).all(number => number == damaged or not numbers.has(number))
+  expect read(json.encode(found)) == Recovered { progress: found, is_damaged: false }
 }
 
 const scraps: List<Text> = [
@@ -90,8 +97,57 @@ test "a save that's cut short keeps every case that's whole" {
   text = json.encode(sound)
   for size in 0..text.size {
     whole = numbers.filter(number => span_of(number).1 <= size)
-    found = read(text[..size])
-    expect found.attempts.keys() == whole
+    found = read(text[..size]).progress
+    expect found.attempts.keys() == whole and found.lost is not none
     expect whole.all(number => found.attempts.get(number) == sound.attempts.get(number))
   }
+}
+
+test "a save that the page wrote is read back as it was" (saved: Progress) {
+  expect read(json.encode(saved)) == Recovered { progress: saved, is_damaged: false }
+}
+
+const three_stars = `[1,{"moves":[],"stars":3}]`
+
+fn read_beside_case_1(entry: Str) -> Progress {
+  found = read(`{"attempts":[` + three_stars + ",{entry}" + `],"shows_marks":false}`).progress
+  expect found.attempts.get(1)?.stars == 3 and not found.shows_marks
+  found
+}
+
+test "a damaged case is named if its number can be read" {
+  entry = each(
+    `[3,null]`,
+    `[3,{"moves":[{"try_order":[1,{}]}],"stars":2}]`,
+    `[3,{"moves":[],"stars":"2"}]`,
+    `[3,{"moves":[],"stirs":2}]`,
+    `[3,{"moves":[],"stars":2,"stage":"last"}]`,
+    `[3,{"moves":[{"peek":3],"stars":2}]`,
+  )
+  found = read_beside_case_1(entry)
+  expect found.attempts.keys() == [1] and found.lost == some([3])
+}
+
+test "damage with no number of its own is reported without one" {
+  entry =
+    each("null", `["x",{"moves":[],"stars":2}]`, `[0,7]`, `[1,7]`, `[1,{"moves":[],"stars":0}]`)
+  found = read_beside_case_1(entry)
+  expect found.attempts.keys() == [1] and found.lost == some([])
+}
+
+test "a field that a later version added isn't damage" {
+  found = read_beside_case_1(`[3,{"moves":[],"stars":2,"hints":1}]`)
+  expect found.attempts.get(3)?.stars == 2 and found.lost is none
+}
+
+test "damage outside the cases costs none of them" {
+  (name, marks) = each(("attempts", "7"), ("attemps", "true"))
+  found = read("\{\"{name}\":[{three_stars}],\"shows_marks\":{marks}}").progress
+  expect found.attempts.get(1)?.stars == 3 and found.shows_marks and found.lost == some([])
+}
+
+test "new damage adds to a notice that hasn't been dismissed" {
+  entry = each(`[3,7]`, `[3,{"moves":[}]`)
+  found = read(`{"attempts":[` + entry + `],"shows_marks":true,"lost":[3,5]}`).progress
+  expect found.lost == some([3, 5])
 }
