@@ -163,3 +163,12 @@ fn miss_and_buy_slip(tab: BrowserTab) {
   tab.click("Close")
   tab.click("Find the lost slip")
 }
+
+test "case 9's tale opens with the undercharge that its figures show" {
+  tab = open_tab("/?case=9")
+  expect tab.texts(css(".complaint")) == [
+    "One order's bill came to $171 instead of $180, and its slip is lost. One formula has a typo. Find it.",
+  ]
+  expect tab.texts(css(".tale"))
+    == ["One hotel has owned up to paying too little. Another is sure that it paid too much."]
+}
