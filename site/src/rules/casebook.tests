@@ -9,6 +9,33 @@ test "every story has the typo that it names" {
   expect hidden.sheet.cells[hidden.planted.change.cell].name == told.cell
 }
 
+// Words that say which way a total was out. A new tale has to use some of them, or add its own.
+const too_much: List<Text> = [
+  "by camel",
+  "left in tears",
+  "opened the envelope",
+  "charged until three",
+  "overcharged",
+  "too much",
+  "knows the price list",
+  "It isn't the dollar",
+  "beginning to wonder why",
+]
+
+const too_little: List<Text> = ["ran out", "too little"]
+
+fn first_mention(tale: Str, phrases: [Text]) -> Size {
+  phrases.filter_map(phrase => tale.find_bytes(phrase)).min() else tale.size
+}
+
+test "every tale opens with a total that's out the same way as its complaint's" {
+  number = each(1..=stories.size)
+  (tale, symptom) = (stories[number - 1].tale, open(number).symptom())
+  (some(got), some(wanted)) = (symptom.got, symptom.wanted) else panic("no figures")
+  (over, under) = (first_mention(tale, too_much), first_mention(tale, too_little))
+  expect if got > wanted { over < under } else { under < over }
+}
+
 test "a drawn case is the same each time, and its complaint exposes its typo" {
   number = each(10, 11, 12, last_case)
   hidden = open(number)
