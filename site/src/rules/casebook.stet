@@ -74,7 +74,7 @@ pub const stories: List<Story> = [
   },
   Story {
     title: "Nine Dollars Either Way",
-    tale: "One hotel says it was overcharged. Another has gone suspiciously quiet.",
+    tale: "One hotel has owned up to paying too little. Another is sure that it paid too much.",
     counter: :hotel,
     cell: "van",
     typo: "IF(price - rush >= 150, 0, 9)",

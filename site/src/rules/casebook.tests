@@ -15,7 +15,6 @@ const too_much: List<Text> = [
   "left in tears",
   "opened the envelope",
   "charged until three",
-  "overcharged",
   "too much",
   "knows the price list",
   "It isn't the dollar",
