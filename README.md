@@ -8,12 +8,7 @@ A bakery's order sheet has started asking for a desert's worth of sugar. You can
 
 You start with 20 coins. A trial costs 1, the peek 2, the order from the customer's lost slip 6, and a wrong accusation 7. Keep 15 for three stars, or 8 for two. A fine that you can't pay loses the case. Only a case's first game earns stars, and the rest are practice.
 
-There are nine cases with stories, on three sheets. Cases 10 to 99,999 are drawn from their numbers, so a link such as `?case=4242` gives a friend the same one. Games are saved in the browser.
-
-## Questions for the owner
-
-1. **Should a formula win if the cell doesn't really say it?** Today it wins if it fits the results and no order's totals differ. Case 8 says `loads * 48`, and `loads * 49` solves it too, since both round to the same hours. 77 of the 1,269 puzzles have such a twin, with other values in the faulty cell. To demand the cell's own values would force a guess on anyone who has peeked elsewhere. To stop planting these typos would change case 8, and what old links and saves mean.
-2. **Should the list of cases include drawn ones?** Today they're saved, but only their links lead back to them.
+There are nine cases with stories, on three sheets. Cases 10 to 99,999 are drawn from their numbers, so a link such as `?case=4242` gives a friend the same one. The list of cases doesn't have to include drawn ones, so only their links lead back to them. Games are saved in the browser.
 
 ## Running it
 
@@ -35,14 +30,14 @@ The proofs are about calls that return, so they don't rule out a panic.
 - Proved: the locked copy is worked out cell by cell from the sheet's own formulas, with the typo in place of one.
 - Only tested: reading a formula, and working one out. The three sheets' totals are compared with a separate plain model for every legal order.
 
-**A typo is planted only if a known legal order exposes it.** That order is the customer's complaint.
+**A typo is planted only if a known legal order exposes it.** That order is the customer's complaint. It may be an order for nothing, since that's legal.
 - Proved: in every puzzle, the complaint is a legal order whose totals come out wrong, and the typo is one of the allowed ones. The complaint's two figures are a wrong total for that order, and what it should have been.
 - Proved: for each allowed typo in any other cell, some legal order gives different totals, so the totals alone can tell the two apart.
 - These hold because each typo is checked against the legal orders as it's planted. It's proved that the check misses no legal order, and that it takes every allowed typo that is exposed, stays whole and can be told apart.
 - Proved: opening a case comes to an end. After 1,000 failed draws it would stop with a panic.
 - Only tested: that the nine stories' typos can be planted, and that a drawn case gets one of its own. The tests try a sample, and slow/every_case.stet finds that each of the 99,990 takes at most 100 draws.
 
-**A cell is cleared only when none of its allowed typos could explain the results so far.** The help lists the allowed typos.
+**A cell is cleared only when none of its allowed typos could explain the results so far.** The help lists the allowed typos. The results are the trials, the peek, and the baker's verdict that the typo is in another cell. The complaint's figures clear nothing. They're the player's own clue, and counting them would leave case 1 with one typo before any trial.
 - Proved: a typo is left exactly when it fits all that the trials and the peek showed, and the baker hasn't said that the typo is in another cell. A cell is cleared exactly when none of its typos is left.
 - Proved: the faulty cell is never cleared, whatever is played.
 - Only tested: that a trial's line counts just what that trial added, whichever verdicts came before or after it.
@@ -57,8 +52,8 @@ The proofs are about calls that return, so they don't rule out a panic.
 - Checked by the compiler: no view can read the typo or the complaint's order, or play a move that doesn't go through that case's saved game. A new public function in the rules could still hand them over, so add any to `gives_nothing_away` in game.stet.
 - Only tested: the page itself. Two pairs of such cases are played side by side, and their screens are compared.
 
-**The player finishes by naming the cell and typing what it really says.**
-- Proved: an open case is solved exactly when an accusation names the faulty cell, with a formula that fits the results and gives the locked copy's totals for every legal order. So `> 60` and `>= 61` both count, and so does a formula with other values that no total shows (question 1).
+**The player finishes by naming the cell and typing what it really says.** A formula in the faulty cell wins if it fits the results and no order's totals tell it from the real one.
+- Proved: an open case is solved exactly when an accusation names the faulty cell, with a formula that fits the results and gives the locked copy's totals for every legal order. So `> 60` and `>= 61` both count, and so does a formula with other values that no total shows: case 8 says `loads * 48`, and `loads * 49` solves it too.
 - Proved: text that reads as the true formula solves an open case for free, whatever was played before, and even with an empty purse.
 - Only tested: that each allowed typo can be typed in, which is tried for all of them. A player who uses only the results solves the nine stories and fifteen drawn cases within the purse. In slow/every_case.stet it solves each of the 1,269 puzzles that are drawn, with at least 7 coins left.
 
@@ -73,7 +68,8 @@ The proofs are about calls that return, so they don't rule out a panic.
 - Proved: once a case's typo has been shown, no run of moves and Play agains changes its stars.
 - Proved: the move that ends a first game gives the case that game's stars, even none. Play again after an ending starts a practice game, and leaves an open game alone. No move turns practice into a first game, or the other way round.
 - In an old save, the first game has ended if the case has stars or its saved game is over. A finished game there is shown as the first, unless its case has more stars than it earned.
-- Only tested: that each tab plays on the newest save, and what the page calls practice. A browser that can't save forgets a first game at the next reload, as it does everything else.
+- Only tested: that saved moves replay to the same game, that each tab plays on the newest save, and what the page calls practice.
+- This rests on the save. If the browser has no room for a first game's ending, or its case is damaged, that game is forgotten.
 
 **Damage to one saved case never costs another.** Only a case that can't be read starts afresh, and it then has a first game again. The other cases and the marks switch are kept, even if the save has lost a bracket or been cut short.
 - A notice says that play was lost, and names each case whose number can be read. It stays, through reloads and in every tab, until it's dismissed.
@@ -86,7 +82,6 @@ The lamps, saving, and all that the page draws are only tested. Page tests read 
 ## Where the brief was silent
 
 - "One middle cell" is taken as one peek a case. It then shows that cell for every trial, past and future.
-- The complaint is a clue for the player, and doesn't count as a result until its slip is bought.
 - The slip isn't sold once a trial has given both of the complaint's figures, even by another order. To refuse it only for its own order would give that order away.
 - Play again never wipes a game that another tab has begun.
 - The answers are in the page's code, so the lock won't stop someone with a debugger.

@@ -77,7 +77,6 @@ test "a careful player solves drawn cases on each sheet in the same way" {
   expect played.outcome == :solved and played.misses.is_empty()
 }
 
-// This is the README's first question for the owner.
 test "a formula with other values wins if no total shows them, unless the peek does" {
   (hidden, minutes) = (Frozen.of(open(8)), 9)
   twin = Move.accuse(minutes, "batches * 25 + loads * 49")
