@@ -6,9 +6,18 @@ A bakery's order sheet has started asking for a desert's worth of sugar. You can
 2. **Click a cell** to peek at its real value, or to try formulas against your results for free.
 3. **Accuse it,** by typing what it really says.
 
-You start with 20 coins. A trial costs 1, the peek 2, the order from the customer's lost slip 6, and a wrong accusation 7. Keep 15 for three stars, or 8 for two. A fine that you can't pay loses the case. Only a case's first game earns stars, and the rest are practice.
+You start with 20 coins. A trial costs 1, the peek 2, the apprentice 3, the order from the customer's lost slip 6, and a wrong accusation 7. Keep 15 for three stars, or 8 for two. A fine that you can't pay loses the case. Only a case's first game earns stars, and the rest are practice.
 
-There are nine cases with stories, on three sheets. Cases 10 to 99,999 are drawn from their numbers, so a link such as `?case=4242` gives a friend the same one. The list of cases doesn't have to include drawn ones, so only their links lead back to them. Games are saved in the browser.
+There are nine cases with stories, on three sheets. Cases 10 to 99,999 are drawn from their numbers, so a link such as `?case=4242` gives a friend the same one. The list of cases doesn't have to include drawn ones, so only their links lead back to them. Two case numbers that share a puzzle stay two cases, each with its own first game. Games are saved in the browser.
+
+## Help in choosing an order
+
+An order's *result* is its totals, and the peeked cell once you've peeked, with `#NUM!` as one value. Group the typos left by the result that each would give, and the order's *worst case* is the size of the largest group. The complaint's figures play no part.
+
+- **The forecast** is free. While a game is open and the marks are on, the run bar gives the worst case of any legal order that hasn't been run, or says that it can't rule out any typo.
+- **The apprentice** runs the legal order with the smallest worst case, as often as you can pay her. A tie goes to the smallest first input, then the second, and so on. Her order is a trial like any other, and the notebook marks it as hers.
+- **No more trials are needed** once no legal order's totals tell the typos left apart. The page then says so, whatever the purse holds, and she can't be asked. It never lists those typos.
+- **Every ending** says how many legal orders give a wrong total, and gives the lost slip's order, which a click puts on the unlocked sheet for free.
 
 ## Running it
 
