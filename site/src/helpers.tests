@@ -3,12 +3,24 @@ import test_tabs { BrowserTab, css, open_blank_tab }
 
 pub const storage_key = "dessert-sheet-typo"
 
-// Types an order into the shop's sheet, and runs it.
-pub fn run_order(tab: BrowserTab, cupcakes: Int, cakes: Int) {
+// Types an order into the shop's sheet.
+pub fn type_order(tab: BrowserTab, cupcakes: Int, cakes: Int) {
   tab.type("cupcakes", "{cupcakes}")
   tab.type("cakes", "{cakes}")
+}
+
+pub fn run_order(tab: BrowserTab, cupcakes: Int, cakes: Int) {
+  type_order(tab, cupcakes, cakes)
   tab.click("Run this order")
 }
+
+pub fn peek(tab: BrowserTab, cell: Str) {
+  tab.click("Examine {cell}")
+  tab.click("Peek")
+  tab.click("Close")
+}
+
+pub fn typos_left(tab: BrowserTab) -> Int? { tab.texts(css(".tally b")).join("").to_int() }
 
 pub fn purse(tab: BrowserTab) -> Text { tab.texts(css(".purse .coins")).join("") }
 

@@ -2,6 +2,7 @@
 import json { Json }
 import ./evidence { Findings, Reading, Suspicion, Trial }
 import ./orders { Order }
+import ./outlook { Outlook }
 import ./puzzle { Puzzle, Symptom }
 import ./sheet { Change, Sheet }
 import ./typos { Typo }
@@ -182,6 +183,26 @@ pub fn Game.suspicion(self, cell: Int) -> Suspicion {
 
 // Whether the baker has said that the typo is in another cell.
 pub fn Game.is_called_innocent(self, cell: Int) -> Bool { @misses.any(miss => miss.clears(cell)) }
+
+// Forecasts are worked out from this alone.
+pub fn Game.outlook(self) -> Outlook {
+  claim result.sheet == @puzzle.sheet
+  claim result.left
+    == @puzzle.allowed.filter(typo => @could_be(typo.change)).map(typo => typo.change)
+  claim every cell: Size { result.visible.has(cell) == @is_visible(cell) }
+
+  (plan, trials) = (@puzzle.sheet, @trials())
+  left = @puzzle.allowed.filter(
+    typo => not @is_called_innocent(typo.change.cell)
+      and evidence.explains_all(plan, typo.change, trials)
+  )
+
+  Outlook {
+    sheet: plan,
+    left: left.map(typo => typo.change),
+    visible: plan.positions().filter(cell => @is_visible(cell)),
+  }
+}
 
 // What this trial added to the trials and verdicts that came before it.
 pub fn Game.findings(self, index: Size) -> Findings {
@@ -424,6 +445,7 @@ pub proof fn gives_nothing_away(one: Game, other: Game, move: Move, order: Order
     }
   }
 
+  claim if one.outlook() returns first and other.outlook() returns second { first == second }
   claim one.is_called_innocent(cell) == other.is_called_innocent(cell)
   claim one.is_visible(cell) == other.is_visible(cell)
   claim one.answer() == other.answer()

@@ -37,7 +37,7 @@ pub fn Sheet.is_middle(self, cell: Int) -> Bool {
   @cells.get(cell) is some(found) and 0 < found.column < @last_column()
 }
 
-fn Sheet.positions(self) -> List<Size> { List.filled_by(@cells.size, cell => cell) }
+pub fn Sheet.positions(self) -> List<Size> { List.filled_by(@cells.size, cell => cell) }
 
 pub fn Sheet.total_cells(self) -> List<Size> { @positions().filter(cell => @is_total(cell)) }
 

@@ -12,11 +12,13 @@
 }
 
 button { flex: none; min-height: 2.6rem; font-size: 0.95rem }
-p { flex: 1; margin: 0 }
+.news { flex: 1 }
+p { margin: 0 }
+.forecast { display: block; font-weight: 600; font-variant-numeric: tabular-nums }
 .purse { display: flex; align-items: center; gap: 0.5rem; color: var(--muted-foreground) }
 .purse :global(.coins) { color: var(--foreground); font-size: 1.25rem }
 
 @media (max-width: 44rem) {
   .run-bar { flex-wrap: wrap; justify-content: space-between; padding: 0.6rem 0.75rem }
-  p { order: -1; flex-basis: 100%; font-size: 0.8125rem }
+  .news { order: -1; flex-basis: 100%; font-size: 0.8125rem }
 }

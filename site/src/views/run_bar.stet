@@ -1,6 +1,8 @@
 // The bar under the sheet, which runs the order and says what came of it.
 import icons { Icon }
+import ../progress
 import ../rules/game { Game }
+import ../rules/orders { Order }
 import ../rules/sheet { Sheet }
 import ../wording
 import ./coins { Coins }
@@ -10,33 +12,53 @@ pub view RunBar(played: Game, draft: List<Int?>) {
   live refusal = played.refusal(:try_order(@order))
   live tried_as = played.orders.find(@order)
 
+  // A forecast is free, so an empty purse doesn't stop it.
+  live has_forecast = progress.shows_marks and @refusal is none | some(:too_dear)
+
   <div class="run-bar">
     <button class="primary" aria-label="Run this order" disabled={@refusal is not none}>
       <Icon name={icons.play}/>
       "Run this order"
       <Coins count={game.trial_price}/>
     </button>
-    <p role="status">
-      if played.is_over() {
-        "Change the order as you like, and watch the typo spread."
-      } else if @tried_as is some(index) {
-        <Result played={played} index={index}/>
-      } else {
-        match @refusal {
-          some(:illegal_order) => "{limits_reminder(played.puzzle.sheet, draft)}"
-          some(:too_dear) => "Your purse is empty, but you can still accuse a cell."
-          else => {
-            if played.orders.is_empty() {
-              "The cells show what this order should give. Run it to see what the locked copy says."
-            } else {
-              "You haven't run this order yet."
+    <div class="news">
+      <p role="status">
+        if played.is_over() {
+          "Change the order as you like, and watch the typo spread."
+        } else if @tried_as is some(index) {
+          <Result played={played} index={index}/>
+        } else {
+          match @refusal {
+            some(:illegal_order) => "{limits_reminder(played.puzzle.sheet, draft)}"
+            some(:too_dear) => "Your purse is empty, but you can still accuse a cell."
+            else => {
+              if played.orders.is_empty() {
+                "The cells show what this order should give. Run it to see what the locked copy says."
+              } else {
+                "You haven't run this order yet."
+              }
             }
           }
         }
-      }
-    </p>
+      </p>
+      if @has_forecast { <Forecast played={played} order={@order}/> }
+    </div>
     <div class="purse">"Purse " <Coins count={played.coins}/></div>
   </div>
+}
+
+view Forecast(played: Game, order: Order) {
+  live outlook = played.outlook()
+
+  (worst, left) = (@outlook.worst_case(order), @outlook.left.size)
+
+  <output class="forecast">
+    if worst == left {
+      "This order can't rule out any typo."
+    } else {
+      "At worst, {worst} of {left} typos would be left."
+    }
+  </output>
 }
 
 view Result(played: Game, index: Size) {

@@ -1,0 +1,39 @@
+// What an order could show, before it's run. Nothing here knows which typo was planted.
+import ./expression { Value }
+import ./sheet { Change, Sheet }
+
+// The typos that are left, and the cells whose values a trial shows.
+pub data Outlook { sheet: Sheet, left: List<Change>, visible: List<Size> }
+
+// What a trial would show, if the locked copy had this change.
+pub fn Outlook.result_with(self, change: Change, order: [Int]) -> List<Value> {
+  @only_visible(@sheet.run_with(change, order))
+}
+
+pub fn Outlook.only_visible(self, values: [Value]) -> List<Value> {
+  @visible.map(cell => values[cell])
+}
+
+// How many of the typos left would give this result.
+pub spec fn Outlook.group_size(self, order: [Int], shown: [Value]) -> Int {
+  @left.count(change => @result_with(change, order) == shown)
+}
+
+// The most typos that this order could leave.
+pub fn Outlook.worst_case(self, order: [Int]) -> Int {
+  claim every shown: List<Value> { @group_size(order, shown) <= result }
+  claim if @left.is_empty() {
+    result == 0
+  } else {
+    any change in @left { @group_size(order, @result_with(change, order)) == result }
+  }
+
+  var groups = Map<List<Value>, Int>(), largest = 0
+  for change in @left {
+    edit size = groups.get_or_insert(@result_with(change, order), 0)
+    size += 1
+    largest = max(largest, size)
+  }
+
+  largest
+}
