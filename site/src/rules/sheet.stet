@@ -17,6 +17,11 @@ pub data Sheet { title: Text, cells: List<Cell> }
 // A formula that stands in for one cell's own. It may be a typo, or the player's guess at one.
 pub data Change { cell: Size, formula: Formula }
 
+// Whether this formula gives just what its cell already holds, and so changes nothing.
+pub fn Change.is_dormant(self, values: [Value]) -> Bool {
+  @formula.expression.value(values[..@cell]) == values[@cell]
+}
+
 pub fn Cell.formula(self) -> read Formula? {
   if @content is :formula(found) { found } else { none }
 }
