@@ -1,5 +1,6 @@
 // What an order could show, before it's run. Nothing here knows which typo was planted.
 import ./expression { Value }
+import ./orders { Order }
 import ./sheet { Change, Sheet }
 
 // The typos that are left, and the cells whose values a trial shows.
@@ -36,4 +37,31 @@ pub fn Outlook.worst_case(self, order: [Int]) -> Int {
   }
 
   largest
+}
+
+// Whether no legal order's totals tell any of the typos left apart. The peeked cell doesn't count,
+// since an accusation is judged by the totals.
+pub fn Outlook.is_settled(self) -> Bool {
+  claim result == every order: Order {
+    if @sheet.is_legal(order) { @agrees_on(order) }
+  }
+
+  @left.size <= 1 or @sheet.legal_orders().all(order => @agrees_on(order))
+}
+
+fn Outlook.agrees_on(self, order: [Int]) -> Bool {
+  claim result == every one in @left {
+    every other in @left {
+      @sheet.totals_with(one, order) == @sheet.totals_with(other, order)
+    }
+  }
+
+  first = @left.first() else return true
+  values = @sheet.run_with(first, order)
+
+  // Typos that no total parts mostly agree in their own cell, which is far quicker to see.
+  @left.all(
+    other => (other.cell == first.cell and other.is_dormant(values))
+      or @sheet.totals_with(other, order) == @sheet.only_totals(values)
+  )
 }

@@ -129,7 +129,7 @@ proof fn first_cells_agree(plan: Sheet, change: Change, order: [Int], count: Siz
   if count > 0 { first_cells_agree(plan, change, order, count - 1) }
 }
 
-fn Sheet.only_totals(self, values: [Value]) -> List<Value> {
+pub fn Sheet.only_totals(self, values: [Value]) -> List<Value> {
   first = @cells.partition_point(cell => cell.column < @last_column())
   values[first..]
 }
