@@ -16,7 +16,17 @@ pub spec fn is_best(ahead: Outlook, order: Order) -> Bool {
   }
 }
 
-pub fn best_order(ahead: Outlook) -> Order {
+// Her order stays with what she knew, since the game may move on while she works.
+pub type Advice { pub readonly outlook: Outlook, pub readonly order: Order }
+  claim is_best(@outlook, @order)
+
+pub fn advise(ahead: Outlook) -> Advice {
+  claim result.outlook == ahead
+
+  Advice { outlook: ahead, order: best_order(ahead) }
+}
+
+fn best_order(ahead: Outlook) -> Order {
   claim is_best(ahead, result)
 
   legal = ahead.sheet.legal_orders()

@@ -1,5 +1,6 @@
 // What's kept of one case: the moves of its latest game, and the stars of its first.
 import json { Json }
+import ./apprentice { Advice }
 import ./game { Game, Move }
 import ./puzzle { Puzzle }
 
@@ -59,6 +60,26 @@ pub fn Attempt.play(edit self, hidden: Frozen<Puzzle>, move: Move) {
     @stage = :first_ending
     @stars = next.stars()
   }
+}
+
+// Pays the apprentice and runs her order. Returns false if she can't be asked, or if her advice is
+// out of date.
+pub fn Attempt.follow(edit self, hidden: Frozen<Puzzle>, advice: Advice) -> Bool {
+  spec latest = (old self).replay(hidden)
+  spec move = Move.ask_apprentice(advice.order)
+  claim result == (latest.apprentice_refusal() is none and latest.outlook() == advice.outlook)
+  claim if result { @moves == old @moves + [move] } else { identical(self, old self) }
+  claim if result { apprentice.is_best(latest.outlook(), advice.order) }
+
+  // Nobody pays her for nothing.
+  claim if result {
+    after(latest, move).outlook().left.size < latest.outlook().left.size
+  }
+
+  played = @replay(hidden)
+  if played.apprentice_refusal() is not none or played.outlook() != advice.outlook { return false }
+  @play(hidden, :ask_apprentice(advice.order))
+  true
 }
 
 fn after(take played: Game, move: Move) -> Game {

@@ -11,6 +11,7 @@ import ./verdict { Verdict, is_right }
 pub const fee = 20
 pub const trial_price = 1
 pub const peek_price = 2
+pub const apprentice_price = 3
 
 // These two each hand over a telling order, so either costs the third star.
 pub const slip_price = 6
@@ -23,6 +24,8 @@ pub type Move =
   | find_slip
   | accuse(cell: Size, text: Text)
   | give_up
+  // Runs the order that the apprentice chose. It's saved, so that a replay needn't search again.
+  | ask_apprentice(Order)
 
 pub Move is Json
 
@@ -41,6 +44,7 @@ pub type Refusal =
   | unchanged
   | contradicted
   | already_accused
+  | no_trials_needed
 
 pub type Outcome = open | solved | gave_up | out_of_coins
 
@@ -54,6 +58,8 @@ pub type Game {
   pub readonly puzzle: Frozen<Puzzle>,
   pub readonly coins: Int = fee,
   pub readonly orders: List<Order> = [],
+  // Those of the orders that the apprentice chose.
+  pub readonly apprentice_orders: List<Order> = [],
   pub readonly peeked: Size? = none,
   pub readonly misses: List<Miss> = [],
   pub readonly outcome: Outcome = :open,
@@ -184,7 +190,7 @@ pub fn Game.suspicion(self, cell: Int) -> Suspicion {
 // Whether the baker has said that the typo is in another cell.
 pub fn Game.is_called_innocent(self, cell: Int) -> Bool { @misses.any(miss => miss.clears(cell)) }
 
-// Forecasts are worked out from this alone.
+// Forecasts and the apprentice's orders are worked out from this alone.
 pub fn Game.outlook(self) -> Outlook {
   claim result.sheet == @puzzle.sheet
   claim result.left
@@ -220,6 +226,7 @@ pub table price(move: Move) -> Int {
   :find_slip    => slip_price
   :accuse(_, _) => 0
   :give_up      => 0
+  :ask_apprentice(_) => apprentice_price
 }
 
 // Whether the move names the faulty cell, with a formula that fits the results so far and gives the
@@ -241,6 +248,7 @@ spec fn Game.may_play(self, move: Move) -> Bool {
     :find_slip => @coins >= 6 and not @has_reproduced_complaint()
     :accuse(cell, text) => @may_accuse(cell, text)
     :give_up => true
+    :ask_apprentice(order) => @coins >= 3 and plan.is_legal(order) and not @orders.has(order)
   }
 }
 
@@ -266,7 +274,7 @@ pub fn Game.refusal(self, move: Move) -> Refusal? {
   if @is_over() { return :over }
 
   problem: Refusal? = match move {
-    :try_order(order) => @order_refusal(order)
+    :try_order(order) | :ask_apprentice(order) => @order_refusal(order)
     :find_slip if @has_reproduced_complaint() => :already_reproduced
     :peek(_) if @peeked is not none => :already_peeked
     :peek(cell) if not @puzzle.sheet.is_middle(cell) => :not_a_middle_cell
@@ -275,6 +283,20 @@ pub fn Game.refusal(self, move: Move) -> Refusal? {
   }
 
   if problem is none and price(move) > @coins { :too_dear } else { problem }
+}
+
+// Says why the apprentice can't be asked, or gives none if she can.
+pub fn Game.apprentice_refusal(self) -> Refusal? {
+  spec would_all_solve = every typo in @puzzle.allowed {
+    if @could_be(typo.change) { is_right(@puzzle.value, typo.change) }
+  }
+
+  claim (result == :no_trials_needed) == (@outcome == :open and would_all_solve)
+  claim (result is none) == (@outcome == :open and not would_all_solve and @coins >= 3)
+
+  if @is_over() { return :over }
+  if @outlook().is_settled() { return :no_trials_needed }
+  if @coins < apprentice_price { :too_dear } else { none }
 }
 
 fn Game.order_refusal(self, order: Order) -> Refusal? {
@@ -350,12 +372,16 @@ pub fn Game.play(edit self, move: Move) {
       :try_order(order) => @coins == before.coins - 1 and @orders == before.orders + [order]
       :find_slip => @coins == before.coins - 6 and @orders == before.orders + [@puzzle.complaint]
       :peek(cell) => @coins == before.coins - 2 and @peeked == cell and @orders == before.orders
+      :ask_apprentice(order) => @coins == before.coins - 3
+        and @orders == before.orders + [order]
+        and @apprentice_orders == before.apprentice_orders + [order]
       :give_up => identical(self, Game { ..before, outcome: :gave_up })
       :accuse(cell, text) => is_after_accusing(self, before, @puzzle.sheet.read_change(cell, text))
     }
   }
 
   claim if move is not :peek(_) { @peeked == before.peeked }
+  claim if move is not :ask_apprentice(_) { @apprentice_orders == before.apprentice_orders }
   claim if move is not :accuse(_, _) { @misses == before.misses }
   claim if move is not :accuse(_, _) | :give_up { @outcome == before.outcome }
 
@@ -377,6 +403,10 @@ pub fn Game.play(edit self, move: Move) {
     :accuse(cell, text) =>
       @accuse(@puzzle.sheet.read_change(cell, text) catch _ { panic("it was just read") })
     :give_up => @outcome = :gave_up
+    :ask_apprentice(order) => {
+      @orders.push(order)
+      @apprentice_orders.push(order)
+    }
   }
 }
 
@@ -434,6 +464,7 @@ pub proof fn gives_nothing_away(one: Game, other: Game, move: Move, order: Order
   require look_alike(one, other)
   claim one.orders == other.orders and one.puzzle.allowed == other.puzzle.allowed
   claim one.refusal(move) == other.refusal(move)
+  claim one.apprentice_refusal() == other.apprentice_refusal()
   claim one.reading(order, cell) == other.reading(order, cell)
   claim if one.suspicion(cell) returns first and other.suspicion(cell) returns second {
     first == second
