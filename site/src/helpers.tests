@@ -1,5 +1,5 @@
 // Steps that the page tests share.
-import test_tabs { BrowserTab, css, open_blank_tab }
+import test_tabs { BrowserTab, css, open_blank_tab, wait }
 
 pub const storage_key = "dessert-sheet-typo"
 
@@ -18,6 +18,12 @@ pub fn peek(tab: BrowserTab, cell: Str) {
   tab.click("Examine {cell}")
   tab.click("Peek")
   tab.click("Close")
+}
+
+// Presses her button, and gives her the time that she's allowed.
+pub fn ask_apprentice(tab: BrowserTab) {
+  tab.click("Ask the apprentice")
+  wait(3s)
 }
 
 pub fn typos_left(tab: BrowserTab) -> Int? { tab.texts(css(".tally b")).join("").to_int() }

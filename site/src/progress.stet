@@ -1,8 +1,12 @@
 // What the browser remembers. A game is kept as its moves, and is rebuilt by playing them again.
 import storage
+import worker
+import ./rules/apprentice { Advice }
 import ./rules/attempt { Attempt }
 import ./rules/casebook { CaseNumber }
 import ./rules/game { Game, Move }
+import ./rules/orders { Order }
+import ./rules/outlook { Outlook }
 import ./rules/puzzle { Puzzle }
 import ./save { Progress }
 
@@ -11,7 +15,7 @@ const storage_key = "dessert-sheet-typo"
 live saved = storage.slot(storage_key, Progress {}, from_text: text => save.read(text).progress)
 
 // Every save goes through here, so that damaged text is copied before it's written over.
-fn change(make_change: pure fn(edit Progress)) {
+fn change<R: Owned>(make_change: pure fn(edit Progress) -> R) -> R {
   if Storage.get(:local, storage_key) is some(text) and save.read(text).is_damaged {
     _ = Storage.set(:local, "{storage_key}.unread", text)
   }
@@ -56,6 +60,34 @@ pub fn play(case: Case, move: Move) {
   change(
     progress => progress.attempts.get_or_insert(case.number, Attempt()).play(case.hidden, move)
   )
+}
+
+// Gives the order that she ran, or none if she can't be asked. If the saved game moves on while she
+// works, she starts again from there.
+pub fn ask_apprentice(case: Case) -> Order? {
+  @saved.read_again()
+  loop {
+    played = history(case).replay()
+    if played.apprentice_refusal() is not none { return none }
+    advice = await advice_for(played.outlook())
+    is_followed = change(
+      progress => progress.attempts.get_or_insert(case.number, Attempt())
+        .follow(case.hidden, advice)
+    )
+
+    if is_followed { return advice.order }
+  }
+}
+
+fn advice_for(ahead: Outlook) -> Advice {
+  if await worker.run(() => apprentice.advise(ahead)) is some(advice) { return advice }
+
+  // The worker couldn't be loaded, so the search holds up the page. The first pause lets it show
+  // that she's working, and the second lets it drop any presses that came meanwhile.
+  await sleep(50ms)
+  found = apprentice.advise(ahead)
+  await sleep(50ms)
+  found
 }
 
 pub fn restart(case: Case) {

@@ -1,4 +1,3 @@
-import ./bakery { Counter }
 import ./casebook { CaseNumber }
 import ./sheet { Change }
 import ./verdict

@@ -221,11 +221,11 @@ pub fn Game.findings(self, index: Size) -> Findings {
 }
 
 pub table price(move: Move) -> Int {
-  :try_order(_) => trial_price
-  :peek(_)      => peek_price
-  :find_slip    => slip_price
-  :accuse(_, _) => 0
-  :give_up      => 0
+  :try_order(_)      => trial_price
+  :peek(_)           => peek_price
+  :find_slip         => slip_price
+  :accuse(_, _)      => 0
+  :give_up           => 0
   :ask_apprentice(_) => apprentice_price
 }
 

@@ -21,6 +21,7 @@ pub view Desk(number: CaseNumber) {
   live is_practice = @history.is_practice(@played)
   var draft = as_draft(first_order(@played))
   var examined: Size? = none
+  var is_apprentice_working = false
 
   var guesses = first_guesses(@played)
 
@@ -38,11 +39,20 @@ pub view Desk(number: CaseNumber) {
     }
   }
 
+  // A task stops with its view, so leaving the case calls her off for free.
+  task ask_apprentice {
+    run while @is_apprentice_working
+
+    if await progress.ask_apprentice(@case) is some(order) { show_order(order) }
+    @is_apprentice_working = false
+  }
+
   // The game may also be ended by another tab.
   task show_ending {
     run while @played.is_over()
 
     @examined = none
+    @is_apprentice_working = false
     @guesses = first_guesses(@played)
     await next_draw()
     Window.focus("title")
@@ -82,7 +92,13 @@ pub view Desk(number: CaseNumber) {
     </form>
     <div class="below">
       <Notebook played={@played} on.pick={show_order(value)}/>
-      if not @played.is_over() { <Options played={@played} on.move={play(value)}/> }
+      if not @played.is_over() {
+        <Options
+          played={@played}
+          is_apprentice_working={edit @is_apprentice_working}
+          on.move={play(value)}
+        />
+      }
     </div>
     if @examined is some(at) {
       // allow(old-index): a sheet's cells never move.

@@ -33,7 +33,13 @@ pub view Notebook(played: Game, on.pick: Order) {
           trial = @trials.get(line.number - 1) else return
           match field {
             "number" => "{line.number}"
-            "order" => <button class="link" on.click={on.pick(trial.order)}>{line.order}</button>
+            "order" => {
+              <button class="link" on.click={on.pick(trial.order)}>{line.order}</button>
+              if played.apprentice_orders.has(trial.order) {
+                " "
+                <small class="muted">"by the apprentice"</small>
+              }
+            }
             else => <Outcome plan={played.puzzle.sheet} trial={trial} name={field}/>
           }
         }

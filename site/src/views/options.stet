@@ -3,7 +3,7 @@ import widgets/dialog
 import ../rules/game { Game, Move }
 import ./coins { Coins }
 
-pub view Options(played: Game, on.move: Move) {
+pub view Options(played: Game, edit is_apprentice_working: Bool, on.move: Move) {
   var is_asking = false
   live slip_refusal = played.refusal(:find_slip)
 
@@ -17,6 +17,7 @@ pub view Options(played: Game, on.move: Move) {
 
   <section class="panel options">
     <h2>"Stuck?"</h2>
+    <Apprentice played={played} is_working={edit @is_apprentice_working}/>
     <div>
       <button
         aria-label="Find the lost slip"
@@ -42,6 +43,29 @@ pub view Options(played: Game, on.move: Move) {
     </div>
     <dialog.ConfirmDialog/>
   </section>
+}
+
+view Apprentice(played: Game, edit is_working: Bool) {
+  live refusal = played.apprentice_refusal()
+
+  <div class="apprentice">
+    <button
+      aria-label="Ask the apprentice"
+      disabled={@is_working or @refusal is not none}
+      on.click={@is_working = true}
+    >
+      "Ask the apprentice"
+      <Coins count={game.apprentice_price}/>
+    </button>
+    <p role="status">
+      match @refusal {
+        some(:no_trials_needed) => <b>"No more trials are needed. It's time to accuse."</b>
+        some(:too_dear) => "She costs {game.apprentice_price} coins, and you haven't enough left."
+        _ if @is_working => <b>"She's working on it…"</b>
+        else => "She runs the order that leaves the fewest typos at worst."
+      }
+    </p>
+  </div>
 }
 
 fn is_sure() -> Bool {
