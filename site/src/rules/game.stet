@@ -163,6 +163,20 @@ pub fn Game.answer(self) -> read Typo? {
   if @is_over() { @puzzle.planted } else { none }
 }
 
+// How many of the sheet's legal orders give a wrong total, and the order on the lost slip.
+pub data Hindsight { exposing: Int, legal: Int, slip: Order }
+
+// Gives none until the game is over.
+pub fn Game.hindsight(self) -> Hindsight? {
+  claim (result is none) == (@outcome == :open)
+  claim if result is some(told) { told.slip == @puzzle.complaint and 1 <= told.exposing <= told.legal }
+
+  (plan, typo) = (@puzzle.sheet, try @answer())
+  legal = plan.legal_orders()
+  exposing = legal.count(order => plan.totals_with(typo.change, order) != plan.totals(order))
+  Hindsight { exposing, legal: legal.size, slip: @puzzle.complaint }
+}
+
 // Whether this change could explain every result: the trials, the peek and the baker's verdicts.
 spec fn Game.could_be(self, change: Change) -> Bool {
   evidence.explains_all(@puzzle.sheet, change, @trials()) and every miss in @misses {
@@ -480,6 +494,7 @@ pub proof fn gives_nothing_away(one: Game, other: Game, move: Move, order: Order
   claim one.is_called_innocent(cell) == other.is_called_innocent(cell)
   claim one.is_visible(cell) == other.is_visible(cell)
   claim one.answer() == other.answer()
+    and one.hindsight() == other.hindsight()
     and one.is_over() == other.is_over()
     and one.stars() == other.stars()
 }

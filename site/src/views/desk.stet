@@ -22,12 +22,18 @@ pub view Desk(number: CaseNumber) {
   var draft = as_draft(first_order(@played))
   var examined: Size? = none
   var is_apprentice_working = false
+  var has_shown_slip = false
 
   var guesses = first_guesses(@played)
 
   fn show_order(order: Order) {
     @draft = as_draft(order)
     Window.scroll_into_view("sheet")
+  }
+
+  fn show_slip(order: Order) {
+    @has_shown_slip = true
+    show_order(order)
   }
 
   // Some moves run an order that the player didn't type, and the sheet then changes to show it.
@@ -58,6 +64,14 @@ pub view Desk(number: CaseNumber) {
     Window.focus("title")
   }
 
+  // An ending gives the slip for free, so the next game mustn't start with it on the sheet.
+  task put_slip_away {
+    run while @has_shown_slip and not @played.is_over()
+
+    @draft = as_draft(first_order(@played))
+    @has_shown_slip = false
+  }
+
   <main>
     <section class="panel hero">
       <Scene played={@played}/>
@@ -72,6 +86,7 @@ pub view Desk(number: CaseNumber) {
             number={number}
             played={@played}
             is_practice={@is_practice}
+            on.pick={show_slip(value)}
             on.restart={progress.restart(@case)}
           />
         } else {

@@ -2,11 +2,14 @@
 import ../progress
 import ../rules/casebook { CaseNumber }
 import ../rules/game { Game }
+import ../rules/orders { Order }
+import ../wording
 import ./formula_text { FormulaText }
 import ./practice_note { PracticeNote }
 import ./stars { Stars }
 
-pub view Ending(number: CaseNumber, played: Game, is_practice: Bool, on.restart) {
+// `on.pick` gets the lost slip's order, if the player wants it on the sheet.
+pub view Ending(number: CaseNumber, played: Game, is_practice: Bool, on.pick: Order, on.restart) {
   typo = played.answer() else return
   cell = played.puzzle.sheet.cells[typo.change.cell]
   own = cell.formula() else return
@@ -22,10 +25,25 @@ pub view Ending(number: CaseNumber, played: Game, is_practice: Bool, on.restart)
     <dt>"Really says"</dt>
     <dd><FormulaText shown={typo.change.formula} marked={[typo.position]}/></dd>
   </dl>
+  <LookingBack played={played} on.pick={on.pick(value)}/>
   <div class="row">
     <a class="button primary" href="?case={number % casebook.last_case + 1}">"Next case"</a>
     <button on.click={on.restart()}>"Play again"</button>
   </div>
+}
+
+view LookingBack(played: Game, on.pick: Order) {
+  told = played.hindsight() else return
+  verb = if told.exposing == 1 { "shows" } else { "show" }
+
+  <p class="hindsight">
+    "{told.exposing.with_commas()} of {told.legal.with_commas()} orders {verb} this typo."
+    " The lost slip was for "
+    <button class="link" on.click={on.pick(told.slip)}>
+      {wording.order(played.puzzle.sheet, told.slip)}
+    </button>
+    "."
+  </p>
 }
 
 fn summary(played: Game) -> Text {

@@ -73,6 +73,10 @@ test "a fine that can't be paid loses the case, after a warning" {
   tab.click("Accuse packing")
   expect tab.has_text(css(".result"), "That was wrong, and you couldn't pay the fine.")
   expect purse(tab) == "0 coins"
+
+  // These have under five boxes: 25 orders with no cake, then 19, 13, 7 and 1.
+  expect tab.texts(css(".hindsight"))
+    == ["65 of 333 orders show this typo. The lost slip was for 0 cupcakes, 0 cakes."]
 }
 
 test "a case that's solved in another tab closes the dialog in this one" {
@@ -125,4 +129,26 @@ test "whatever was open when a game ended, the next one starts like any practice
   other.click("Play again")
   other.reload()
   expect first.screen() == other.screen()
+}
+
+test "an ending counts the orders that show the typo, and puts the slip's on the sheet for free" {
+  (tab, other) = (open_tab("/?case=3"), open_tab("/?case=3"))
+  expect tab.count(css(".hindsight")) == 0
+  give_up(tab)
+  expect tab.texts(css(".hindsight"))
+    == ["3 of 333 orders show this typo. The lost slip was for 0 cupcakes, 4 cakes."]
+  tab.click("0 cupcakes, 4 cakes")
+  expect (tab.value("cupcakes"), tab.value("cakes")) == ("0", "4")
+  expect tab.texts(css(".readout b")).last() == "$64" and tab.texts(css(".should")).last() == "$58"
+  expect purse(tab) == "20 coins" and tab.count(css(".notebook table")) == 0
+
+  each(tab, other).click("Play again")
+  expect tab.count(css(".hindsight")) == 0
+  expect (tab.value("cupcakes"), tab.value("cakes")) == ("9", "2")
+}
+
+test "a solved case looks back too" {
+  tab = open_tab("/?case=8")
+  accuse(tab, "minutes", "batches * 25 + loads * 48")
+  expect tab.texts(css(".hindsight")).join("").starts_with("2,304 of 11,544 orders show this typo.")
 }
