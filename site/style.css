@@ -32,7 +32,7 @@
 html, body { background: var(--cream) }
 
 /* This keeps a focused cell from being scrolled in under the bar that runs the order. */
-.board :is(button, input) { scroll-margin-bottom: 7rem }
+.board :is(button, input) { scroll-margin-bottom: 8.5rem }
 
 h1, h2, h3 { font-family: var(--font-heading); letter-spacing: 0 }
 

@@ -1,5 +1,5 @@
 import test_tabs { css, open_tab }
-import ./helpers { accuse, purse, run_order }
+import ./helpers { accuse, ask_apprentice, give_up, purse, run_order }
 
 with test_tabs
 
@@ -64,10 +64,17 @@ test "a surprise is on the sheet that was asked for, and its link gives a friend
 test "the help gives the prices and the roundings" {
   tab = open_tab("/")
   tab.click("How to play")
-  expect tab.texts(css("dialog dd")) == ["1 coin", "2 coins", "6 coins", "7 coins"]
+  expect tab.texts(css("dialog dd")) == ["1 coin", "2 coins", "3 coins", "6 coins", "7 coins"]
   expect tab.has_text(css("dialog"), "with a half going up")
   tab.press("escape")
   expect tab.count(css("dialog")) == 0
+}
+
+test "the help explains the forecast, the apprentice, when to stop and the endings" {
+  tab = open_tab("/")
+  tab.click("How to play")
+  expect tab.texts(css("dialog p b"))
+    == ["The forecast", "The apprentice", "No more trials are needed", "Every ending"]
 }
 
 test "the help lists the typos that the model in typos.tests follows" {
@@ -92,6 +99,25 @@ test "the largest sheet fits a phone and a small laptop, with every cell unlocke
   tab.click("Show me")
   expect not tab.overflows_horizontally(css("html"))
   expect not tab.overflows_horizontally(css(".culprit .readout"))
+}
+
+test "the help, the forecast, the apprentice's trial and the slip's order fit a phone" {
+  set_time_limit(120s)
+  tab = open_tab("/?case=9")
+  tab.resize(320, 640)
+  tab.click("How to play")
+  expect not tab.overflows_horizontally(css("dialog"))
+    and tab.bounding_box(css("dialog")).width <= 320.0
+  tab.click("Close")
+  ask_apprentice(tab)
+  tab.type("eclairs", "36")
+  for part in ["html", ".forecast", ".apprentice", ".notebook td:has(small)"] {
+    expect not tab.overflows_horizontally(css(part))
+  }
+
+  give_up(tab)
+  expect not tab.overflows_horizontally(css("html"))
+    and not tab.overflows_horizontally(css(".hindsight"))
 }
 
 test "saved moves that break the rules are skipped" {

@@ -1,5 +1,5 @@
 import test_tabs { BrowserTab, css, open_tab }
-import ../helpers { accuse, purse, run_order, status }
+import ../helpers { accuse, ask_apprentice, purse, run_order, status }
 
 with test_tabs
 
@@ -156,6 +156,10 @@ test "two cases with the same figures look alike, though their faulty cells and 
 
 test "two typos in one cell look alike after the slip and a wrong accusation" {
   expect_alike_until_the_end(sightings(516, miss_and_buy_slip), sightings(576, miss_and_buy_slip))
+}
+
+test "the apprentice does the same in two cases that look alike" {
+  expect_alike_until_the_end(sightings(516, ask_apprentice), sightings(576, ask_apprentice))
 }
 
 fn miss_and_buy_slip(tab: BrowserTab) {

@@ -44,6 +44,7 @@ pub view Help(on.close) {
         <dl>
           <dt>"A trial order"</dt> <dd><Coins count={game.trial_price}/></dd>
           <dt>"Your one peek at a middle cell"</dt> <dd><Coins count={game.peek_price}/></dd>
+          <dt>"An order from the apprentice"</dt> <dd><Coins count={game.apprentice_price}/></dd>
           <dt>"The lost slip"</dt> <dd><Coins count={game.slip_price}/></dd>
           <dt>"A wrong accusation"</dt> <dd><Coins count={game.miss_price}/></dd>
         </dl>
@@ -53,6 +54,23 @@ pub view Help(on.close) {
         </p>
       </section>
     </div>
+    <h3>"Choosing an order"</h3>
+    <p>
+      <b>"The forecast"</b>
+      " is free, and shows while the marks are on. Each typo that's left would give your order some result: its totals, and the cell that you've peeked at. The worst case is the most typos that share one result. If they all do, the order can't rule out any."
+    </p>
+    <p>
+      <b>"The apprentice"</b>
+      " runs the legal order with the smallest worst case, as often as you can pay her. A tie goes to the smallest first input, then the second, and so on. She knows only your results, and like the forecast she ignores the complaint's figures."
+    </p>
+    <p>
+      <b>"No more trials are needed"</b>
+      " once no order's totals tell the typos left apart. The page says so beside her button. Any of those typos would solve the case, but working one out is up to you."
+    </p>
+    <p>
+      <b>"Every ending"</b>
+      " says how many orders show the typo, and gives the lost slip's order. Click that to put it on the unlocked sheet, for free."
+    </p>
     <h3>"Whole numbers only"</h3>
     <p>
       "ROUNDUP goes up to a whole number, ROUNDDOWN goes down, and ROUND goes to the nearest, with a half going up. IF(test, a, b) gives a if the test holds, and b if it doesn't. MAX(a, b) gives the larger, and MIN(a, b) the smaller."
