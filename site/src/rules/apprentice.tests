@@ -43,6 +43,13 @@ test "she agrees with a plain search on the larger sheets" {
   expect_plain_choice(plan, left, plan.find(each("discount", "no peek")))
 }
 
+// This also shows that no allowed typo makes any legal order panic, which the proofs suppose.
+test "she agrees with a plain search when every typo is left" {
+  set_time_limit(300s)
+  plan = each(Counter.all).sheet()
+  expect_plain_choice(plan, every_typo(plan), none)
+}
+
 test "with every typo left, she picks the ticket's order on the hotel's sheet" {
   set_time_limit(120s)
   ahead = Outlook { sheet: hotel, left: every_typo(hotel), visible: hotel.total_cells() }

@@ -72,12 +72,19 @@ pub fn Attempt.follow(edit self, hidden: Frozen<Puzzle>, advice: Advice) -> Bool
   claim if result { apprentice.is_best(latest.outlook(), advice.order) }
 
   // Nobody pays her for nothing.
-  claim if result {
-    after(latest, move).outlook().left.size < latest.outlook().left.size
+  claim if result and after(latest, move) returns later and later.outlook() returns next {
+    next.left.size < latest.outlook().left.size
   }
 
   played = @replay(hidden)
   if played.apprentice_refusal() is not none or played.outlook() != advice.outlook { return false }
+  spec ahead = advice.outlook
+  prove ahead.shows_totals()
+  prove not ahead.is_settled()
+  prove ahead.worst_case(advice.order) < ahead.left.size
+  proof game.repeat_rules_out_nothing(played, advice.order)
+  prove played.refusal(move) is none
+  proof game.forecast_holds(played, after(played, move), advice.order)
   @play(hidden, :ask_apprentice(advice.order))
   true
 }

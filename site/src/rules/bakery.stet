@@ -173,12 +173,12 @@ fn step(name: Str, text: Str, unit: Unit, about: Str) -> Draft {
 }
 
 fn lay_out(title: Str, columns: List<List<Draft>>) -> Sheet {
-  var built = Sheet { title, cells: [] }
+  var built = Sheet(title)
   for column, drafts in columns {
     names = built.names_left_of(column)
     for row, draft in drafts {
       content = draft.content(names)
-      built.cells.push(Cell {
+      built.add(Cell {
         name: draft.name,
         about: draft.about,
         unit: draft.unit,

@@ -8,6 +8,8 @@ import ./sheet { Change, Sheet }
 import ./typos { Typo }
 import ./verdict { Verdict, is_right }
 
+part proofs/game
+
 pub const fee = 20
 pub const trial_price = 1
 pub const peek_price = 2
@@ -169,7 +171,9 @@ pub data Hindsight { exposing: Int, legal: Int, slip: Order }
 // Gives none until the game is over.
 pub fn Game.hindsight(self) -> Hindsight? {
   claim (result is none) == (@outcome == :open)
-  claim if result is some(told) { told.slip == @puzzle.complaint and 1 <= told.exposing <= told.legal }
+  claim if result is some(told) {
+    told.slip == @puzzle.complaint and 1 <= told.exposing <= told.legal
+  }
 
   (plan, typo) = (@puzzle.sheet, try @answer())
   legal = plan.legal_orders()
@@ -207,14 +211,21 @@ pub fn Game.is_called_innocent(self, cell: Int) -> Bool { @misses.any(miss => mi
 // Forecasts and the apprentice's orders are worked out from this alone.
 pub fn Game.outlook(self) -> Outlook {
   claim result.sheet == @puzzle.sheet
-  claim result.left
-    == @puzzle.allowed.filter(typo => @could_be(typo.change)).map(typo => typo.change)
+  claim identical(
+    result.left,
+    @puzzle.allowed.filter(typo => @could_be(typo.change)).map(typo => typo.change),
+  )
+  claim result.left.has(@puzzle.planted.change)
+  claim @trials() returns _ and every typo in @puzzle.allowed {
+    evidence.explains_all(@puzzle.sheet, typo.change, @trials()) returns _
+  }
+
   claim every cell: Size { result.visible.has(cell) == @is_visible(cell) }
 
   (plan, trials) = (@puzzle.sheet, @trials())
   left = @puzzle.allowed.filter(
-    typo => not @is_called_innocent(typo.change.cell)
-      and evidence.explains_all(plan, typo.change, trials)
+    typo => evidence.explains_all(plan, typo.change, trials)
+      and not @is_called_innocent(typo.change.cell)
   )
 
   Outlook {
@@ -305,12 +316,26 @@ pub fn Game.apprentice_refusal(self) -> Refusal? {
     if @could_be(typo.change) { is_right(@puzzle.value, typo.change) }
   }
 
-  claim (result == :no_trials_needed) == (@outcome == :open and would_all_solve)
-  claim (result is none) == (@outcome == :open and not would_all_solve and @coins >= 3)
+  claim if @can_work_out_totals() {
+    (result == :no_trials_needed) == (@outcome == :open and would_all_solve)
+  }
+
+  claim (result is none) == (@outcome == :open and not @outlook().is_settled() and @coins >= 3)
 
   if @is_over() { return :over }
-  if @outlook().is_settled() { return :no_trials_needed }
+  ahead = @outlook()
+  proof settled_typos_solve(self, ahead)
+  if ahead.is_settled() { return :no_trials_needed }
   if @coins < apprentice_price { :too_dear } else { none }
+}
+
+// No allowed typo makes working out a legal order's totals panic. That's only tested.
+spec fn Game.can_work_out_totals(self) -> Bool {
+  every typo in @puzzle.allowed {
+    every order: Order {
+      if @puzzle.sheet.is_legal(order) { @puzzle.sheet.totals_with(typo.change, order) returns _ }
+    }
+  }
 }
 
 fn Game.order_refusal(self, order: Order) -> Refusal? {
@@ -394,6 +419,15 @@ pub fn Game.play(edit self, move: Move) {
     }
   }
 
+  // Running an order never leaves more typos than its forecast said.
+  claim if before.refusal(move) is none and move is :try_order(order) | :ask_apprentice(order) {
+    if before.outlook() returns ahead
+        and ahead.worst_case(order) returns worst
+        and @outlook() returns next {
+      next.left.size <= worst
+    }
+  }
+
   claim if move is not :peek(_) { @peeked == before.peeked }
   claim if move is not :ask_apprentice(_) { @apprentice_orders == before.apprentice_orders }
   claim if move is not :accuse(_, _) { @misses == before.misses }
@@ -421,6 +455,10 @@ pub fn Game.play(edit self, move: Move) {
       @orders.push(order)
       @apprentice_orders.push(order)
     }
+  }
+
+  if move is :try_order(order) | :ask_apprentice(order) {
+    proof forecast_holds(before, self, order)
   }
 }
 

@@ -12,7 +12,18 @@ pub type Content = input(Limits) | formula(Formula)
 pub data Cell { name: Text, about: Text, unit: Unit, column: Int, row: Int, content: Content }
 
 // The cells are listed column by column, and elsewhere a cell is known by its position here.
-pub data Sheet { title: Text, cells: List<Cell> }
+pub type Sheet { pub readonly title: Text, pub readonly cells: List<Cell> = [] }
+  claim every later in 0..@cells.size {
+    every earlier in 0..later { @cells[earlier].column <= @cells[later].column }
+  }
+
+pub fn Sheet.new(title: Str) -> Sheet { Sheet { title } }
+
+pub fn Sheet.add(edit self, cell: Cell) {
+  require cell.column >= @last_column()
+
+  @cells.push(cell)
+}
 
 // A formula that stands in for one cell's own. It may be a typo, or the player's guess at one.
 pub data Change { cell: Size, formula: Formula }
@@ -127,6 +138,42 @@ proof fn first_cells_agree(plan: Sheet, change: Change, order: [Int], count: Siz
   }
 
   if count > 0 { first_cells_agree(plan, change, order, count - 1) }
+}
+
+// A change that's dormant on the sheet as it should be changes no cell.
+pub proof fn dormant_changes_nothing(plan: Sheet, change: Change, order: [Int], count: Size) {
+  require count <= plan.cells.size
+  claim if plan.run(order) returns right and plan.run_with(change, order) returns got {
+    if change.is_dormant(right) returns true { got[..count] == right[..count] }
+  }
+
+  if count > 0 { dormant_changes_nothing(plan, change, order, count - 1) }
+}
+
+// Nor does one that's dormant on a copy that has another change in the same cell.
+pub proof fn twins_agree(plan: Sheet, one: Change, twin: Change, order: [Int], count: Size) {
+  require count <= plan.cells.size
+  claim if plan.run_with(one, order) returns first and plan.run_with(twin, order) returns got {
+    if twin.cell == one.cell and twin.is_dormant(first) returns true {
+      got[..count] == first[..count]
+    }
+  }
+
+  if count > 0 { twins_agree(plan, one, twin, order, count - 1) }
+}
+
+// Two runs have the same totals exactly when they agree in every cell that's a total.
+pub proof fn totals_are_last_column(plan: Sheet, one: [Value], other: [Value]) {
+  require one.size == plan.cells.size and other.size == plan.cells.size
+  claim (plan.only_totals(one) == plan.only_totals(other)) == every cell in 0..plan.cells.size {
+    if plan.is_total(cell) { one[cell] == other[cell] }
+  }
+
+  first = plan.cells.partition_point(cell => cell.column < plan.last_column())
+  prove every cell in 0..plan.cells.size { plan.is_total(cell) == (cell >= first) }
+  prove every cell in first..plan.cells.size {
+    one[cell] == one[first..][cell - first] and other[cell] == other[first..][cell - first]
+  }
 }
 
 pub fn Sheet.only_totals(self, values: [Value]) -> List<Value> {
