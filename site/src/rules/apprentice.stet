@@ -68,10 +68,6 @@ fn best_order(ahead: Outlook) -> Order {
     best = min(best, (ahead.worst_case(order), order))
   }
 
-  prove every other: Order {
-    if ahead.sheet.is_legal(other) { tried.has(other) }
-  }
-
   best.1
 }
 

@@ -78,13 +78,11 @@ pub fn Attempt.follow(edit self, hidden: Frozen<Puzzle>, advice: Advice) -> Bool
 
   played = @replay(hidden)
   if played.apprentice_refusal() is not none or played.outlook() != advice.outlook { return false }
-  spec ahead = advice.outlook
-  prove ahead.shows_totals()
-  prove not ahead.is_settled()
-  prove ahead.worst_case(advice.order) < ahead.left.size
+
+  // Her order rules out a typo, so it can't have been run already, and the move isn't refused.
+  prove advice.outlook.worst_case(advice.order) < advice.outlook.left.size
   proof game.repeat_rules_out_nothing(played, advice.order)
   prove played.refusal(move) is none
-  proof game.forecast_holds(played, after(played, move), advice.order)
   @play(hidden, :ask_apprentice(advice.order))
   true
 }

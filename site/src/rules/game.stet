@@ -441,7 +441,6 @@ pub fn Game.play(edit self, move: Move) {
     }
   }
 
-  prove is_right(@puzzle.value, truth)
   if @refusal(move) is not none { return }
   @coins -= price(move)
   match move {

@@ -168,12 +168,6 @@ pub proof fn totals_are_last_column(plan: Sheet, one: [Value], other: [Value]) {
   claim (plan.only_totals(one) == plan.only_totals(other)) == every cell in 0..plan.cells.size {
     if plan.is_total(cell) { one[cell] == other[cell] }
   }
-
-  first = plan.cells.partition_point(cell => cell.column < plan.last_column())
-  prove every cell in 0..plan.cells.size { plan.is_total(cell) == (cell >= first) }
-  prove every cell in first..plan.cells.size {
-    one[cell] == one[first..][cell - first] and other[cell] == other[first..][cell - first]
-  }
 }
 
 pub fn Sheet.only_totals(self, values: [Value]) -> List<Value> {

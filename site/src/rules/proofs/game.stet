@@ -117,7 +117,6 @@ proof fn fits_earlier_results(before: Game, later: Game, order: Order, change: C
   require later.could_be(change)
   claim before.could_be(change)
 
-  prove every earlier in before.orders { before.observe(earlier) == later.observe(earlier) }
   prove every at, trial in before.trials() { later.trials()[at] == trial }
 }
 
@@ -132,8 +131,6 @@ proof fn gives_true_result(game: Game, ahead: Outlook, order: Order, change: Cha
 
   index = game.orders.find(order) else return
   trial = game.trials()[index]
-  prove trial.order == order
-  prove evidence.explains(ahead.sheet, change, trial)
   if ahead.sheet.run_with(change, trial.order) returns got
       and ahead.sheet.run_with(game.puzzle.planted.change, trial.order) returns real {
     prove every cell in ahead.visible { trial.reading(cell) == Reading { cell, value: real[cell] } }

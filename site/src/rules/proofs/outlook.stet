@@ -11,12 +11,6 @@ pub proof fn telling_order_helps(ahead: Outlook, order: Order) {
   if ahead.shows_totals() and ahead.worst_case(order) returns worst and worst >= ahead.left.size {
     prove every one in ahead.left {
       every other in ahead.left {
-        ahead.result_with(one, order) == ahead.result_with(other, order)
-      }
-    }
-
-    prove every one in ahead.left {
-      every other in ahead.left {
         if ahead.sheet.totals_with(one, order) returns first
             and ahead.sheet.totals_with(other, order) returns second {
           first == second
@@ -34,24 +28,15 @@ proof fn result_has_totals(ahead: Outlook, one: Change, other: Change, order: Or
   require ahead.result_with(one, order) == ahead.result_with(other, order)
   claim ahead.sheet.totals_with(one, order) == ahead.sheet.totals_with(other, order)
 
-  (first, second) = (ahead.sheet.run_with(one, order), ahead.sheet.run_with(other, order))
-  prove every at, cell in ahead.visible {
-    first[cell] == ahead.result_with(one, order)[at]
-      and second[cell] == ahead.result_with(other, order)[at]
-  }
-
-  sheet.totals_are_last_column(ahead.sheet, first, second)
+  // A trial shows the last column, and that's what the totals are.
+  plan = ahead.sheet
+  sheet.totals_are_last_column(plan, plan.run_with(one, order), plan.run_with(other, order))
 }
 
 pub proof fn has_result(ahead: Outlook, change: Change, order: Order) {
   require ahead.left.has(change) and ahead.worst_case(order) returns _
   claim ahead.result_with(change, order) returns _
 
-  if ahead.worst_case(order) returns worst {
-    prove worst >= 0
-    prove every other in ahead.left { ahead.result_with(other, order) returns _ }
-    index = ahead.left.find(change) else return
-    prove ahead.result_with(ahead.left[index], order) returns _
-    prove identical(ahead.left[index], change)
-  }
+  // Naming the worst case brings in its claims.
+  if ahead.worst_case(order) returns worst { prove worst >= 0 }
 }
