@@ -5,7 +5,7 @@ import ./helpers { accuse, give_up, listed_stars, open_with_save, purse, run_ord
 with test_tabs
 
 // Everything on the page that saves.
-type Press = run | peek | slip | miss | solve | give_up | marks | play_again
+type Press = run | peek | ask | slip | miss | solve | give_up | marks | play_again
 
 fn make_press(tab: BrowserTab, press: Press) {
   match press {
@@ -14,6 +14,7 @@ fn make_press(tab: BrowserTab, press: Press) {
       tab.click("Examine price")
       tab.click("Peek")
     }
+    :ask => helpers.ask_apprentice(tab)
     :slip => tab.click("Find the lost slip")
     :miss => accuse(tab, "packing", "MAX(boxes, 4)")
     :solve => accuse(tab, "packing", "MAX(boxes, 5)")

@@ -140,6 +140,17 @@ test "a game that ends while she works calls her off, so the next one isn't char
   expect purse(first) == "20 coins" and first.is_enabled(ask)
 }
 
+test "leaving a case while she works calls her off, and neither case is charged" {
+  tab = open_tab("/?case=3")
+  tab.click(ask)
+  tab.click("Cases")
+  tab.click(css("dialog a span", text: "2. Pocket Money"))
+  wait(3s)
+  expect purse(tab) == "20 coins" and on_sheet(tab) == "9 and 2"
+  tab.back()
+  expect purse(tab) == "20 coins" and tab.is_enabled(ask)
+}
+
 test "she can still be asked when nothing can be saved" {
   tab = open_tab("/?case=2")
   if each(false, true) { tab.click("Mark where a typo still fits") }
