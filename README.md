@@ -57,9 +57,21 @@ The proofs are about calls that return, so they don't rule out a panic.
 - Only tested, for every cell of each sheet: which cells are the totals, and which are in the middle.
 
 **An open case gives away no more than the complaint's figures and the results.** The verdict on a wrong accusation counts as a result.
-- Proved: take two open games on one sheet, with the same figures, results, peek and purse. Whatever their typos and slips are, they show the same readings, suspects and trials' lines, and refuse the same moves for the same reasons. Neither gives out its typo.
-- Checked by the compiler: no view can read the typo or the complaint's order, or play a move that doesn't go through that case's saved game. A new public function in the rules could still hand them over, so add any to `gives_nothing_away` in game.stet.
-- Only tested: the page itself. Two pairs of such cases are played side by side, and their screens are compared.
+- Proved: take two open games on one sheet, with the same figures, results, peek and purse. Whatever their typos and slips are, they show the same readings, suspects and trials' lines, and refuse the same moves for the same reasons. They give the forecast and the apprentice the same facts to work from, and agree on whether trials are needed. Neither gives out its typo, its slip or how many orders show the typo.
+- Checked by the compiler: no view can read the typo or the complaint's order from the puzzle, or play a move that doesn't go through that case's saved game. A new public function in the rules could still hand them over, so add any to `gives_nothing_away` in game.stet.
+- Only tested: the page itself. Two pairs of such cases are played side by side, and their screens are compared. If an ending's slip was put on the sheet, Play again takes it off.
+
+**Running an order never leaves more typos than its forecast said, and the apprentice's order always rules out at least one.**
+- Proved: both of those, and that the worst case is exactly the size of the largest group.
+- Proved: her order is legal, no legal order has a smaller worst case, and a tie goes to the smallest inputs. Her advice is followed exactly when she can be asked, and the game still has the typos and the peek that she worked from.
+- Her order is saved with the move, so a reload never searches. A replay checks that it's legal, new and paid for, and not that it was the best.
+- If the saved game moves on while she works, she starts again from there. If it ends, or you leave the case, she's called off and costs nothing.
+- Only tested: starting again and being called off, that pressing again meanwhile buys nothing, and that the forecast counts the same typos as the rest of the page.
+- Measured by hand: in Chromium she takes about 0.6 s on the hotel's sheet with every typo left. She searches in a worker, or on the page's own thread if that can't be loaded.
+
+**The page says that no more trials are needed exactly when every typo left would solve the case.**
+- Proved: the rules give that answer exactly then, in any open game and with any purse. Otherwise she can be asked exactly when there are 3 coins.
+- Only tested: that no allowed typo makes a legal order panic, which that proof supposes. Every typo is run on every order.
 
 **The player finishes by naming the cell and typing what it really says.** A formula in the faulty cell wins if it fits the results and no order's totals tell it from the real one.
 - Proved: an open case is solved exactly when an accusation names the faulty cell, with a formula that fits the results and gives the locked copy's totals for every legal order. So `> 60` and `>= 61` both count, and so does a formula with other values that no total shows: case 8 says `loads * 48`, and `loads * 49` solves it too.
@@ -67,7 +79,7 @@ The proofs are about calls that return, so they don't rule out a panic.
 - Only tested: that each allowed typo can be typed in, which is tried for all of them. A player who uses only the results solves the nine stories and fifteen drawn cases within the purse. In slow/every_case.stet it solves each of the 1,269 puzzles that are drawn, with at least 7 coins left.
 
 **The prices are those above.**
-- Proved: the purse starts at 20 and never goes below zero. A trial costs exactly 1, the peek 2 and the slip 6, and no order is sold twice. A move that's refused changes nothing.
+- Proved: the purse starts at 20 and never goes below zero. A trial costs exactly 1, the peek 2, the apprentice 3 and the slip 6, and no order is sold twice. A move that's refused changes nothing.
 - Proved: an accusation is turned away for free exactly when the game is over, its cell is cleared or has no formula, or its formula can't be read, is unchanged, contradicts a result or was already tried there.
 - Proved: the baker says that the typo is in another cell only when it is, and nobody is then fined for that cell again.
 - Proved: any other wrong accusation costs exactly 7. With fewer than 7 coins it empties the purse and loses the case, and no other move loses one but giving up.
@@ -86,7 +98,7 @@ The proofs are about calls that return, so they don't rule out a panic.
 - Damage that leaves a sound save, such as one changed digit, can't be noticed. If two saved cases have one number, the first is kept and the notice is shown.
 - Only tested: all of this. The tests change each character of each case, put drawn junk in its place, and cut the save short at every length.
 
-The lamps, saving, and all that the page draws are only tested. Page tests read the figures back, and cover two tabs, a tab that's out of date, damaged saves and a phone's width.
+The lamps, saving, an ending's count of orders, and all that the page draws are only tested. Page tests read the figures back, and cover two tabs, a tab that's out of date, damaged saves and a phone's width.
 
 ## Where the brief was silent
 
@@ -97,7 +109,7 @@ The lamps, saving, and all that the page draws are only tested. Page tests read 
 
 ## The code
 
-site/src/rules has the rules, with no vars or views. Read `formula`, `sheet`, `typos`, `puzzle`, `evidence`, `game` and `attempt` in that order. site/src/progress.stet saves each game as its moves, site/src/save.stet reads them back, and site/src/views draws the game, starting from `desk`. A change to a sheet or to the allowed typos changes the drawn cases, and so what old links and saves mean. A test pins three of them, and slow/every_case.stet pins them all.
+site/src/rules has the rules, with no vars or views. Read `formula`, `sheet`, `typos`, `puzzle`, `evidence`, `outlook`, `apprentice`, `game` and `attempt` in that order. Their longer lemmas are in site/src/rules/proofs. site/src/progress.stet saves each game as its moves, site/src/save.stet reads them back, and site/src/views draws the game, starting from `desk`. A change to a sheet or to the allowed typos changes the drawn cases, and so what old links and saves mean. A test pins three of them, and slow/every_case.stet pins them all.
 
 It uses Stet's look, dialogs and icons, and extra/data_table for both tables. These parts were left out:
 - data_table and its grid, for the sheet itself, which is a diagram of cards and wires and has no rows to sort or edit.
