@@ -8,7 +8,15 @@ A bakery's order sheet has started asking for a desert's worth of sugar. You can
 
 You start with 20 coins. A trial costs 1, the peek 2, the apprentice 3, the order from the customer's lost slip 6, and a wrong accusation 7. Keep 15 for three stars, or 8 for two. A fine that you can't pay loses the case. Only a case's first game earns stars, and the rest are practice.
 
-There are nine cases with stories, on three sheets. Cases 10 to 99,999 are drawn from their numbers, so a link such as `?case=4242` gives a friend the same one. The list of cases doesn't have to include drawn ones, so only their links lead back to them. Two case numbers that share a puzzle stay two cases, each with its own first game. Games are saved in the browser.
+There are nine cases with stories, on three sheets. Cases 10 to 99,999 are drawn from their numbers, so a link such as `?case=4242` gives a friend the same one. Two case numbers that share a puzzle stay two cases, each with its own first game. Games are saved in the browser.
+
+## The surprises that you've played
+
+A drawn case is a *surprise*. The list of cases has each one that you've played under its own sheet, between the stories and "A surprise", smallest number first. It's listed from your first move, however you came to it, and Play again doesn't take it off. Its entry shows its stars, is marked if it's the case on the screen, and opens it as you left it. The list follows the save, whichever tab plays, and looking at it changes nothing.
+
+A surprise whose game is over is named after its faulty cell, as in "4242. Trouble in discount". **While its game is open, it's "4242. Another Complaint",** since the cell is half of the answer, and an open case gives away no more than its figures and results.
+
+*A question for the owner:* should a surprise keep its name during a practice game? For now it doesn't, just as Play again hides the typo and the slip. The name comes back when that game ends.
 
 ## Help in choosing an order
 
