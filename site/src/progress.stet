@@ -3,6 +3,7 @@ import storage
 import worker
 import ./rules/apprentice { Advice }
 import ./rules/attempt { Attempt }
+import ./rules/bakery { Counter }
 import ./rules/casebook { CaseNumber }
 import ./rules/game { Game, Move }
 import ./rules/orders { Order }
@@ -21,6 +22,16 @@ fn change<R: Owned>(make_change: pure fn(edit Progress) -> R) -> R {
   }
 
   @saved.change(make_change)
+}
+
+// A case is listed once it's saved, so a press that's refused mustn't save it.
+fn change_attempt<R: Owned>(case: Case, make_change: pure fn(edit Attempt) -> R) -> R {
+  change(progress => {
+    var kept = copy progress.attempts.get(case.number) else Attempt()
+    outcome = make_change(edit kept)
+    if kept != Attempt() { progress.attempts[case.number] = kept }
+    outcome
+  })
 }
 
 // The cases to name in a notice that saved play was lost, or none if there's nothing to tell.
@@ -56,11 +67,7 @@ pub fn History.replay(self) -> Game { @kept.replay(@hidden) }
 pub fn History.is_practice(self, played: Game) -> Bool { @kept.is_practice(played) }
 
 // The move is checked against the newest saved game, which another tab may have added to.
-pub fn play(case: Case, move: Move) {
-  change(
-    progress => progress.attempts.get_or_insert(case.number, Attempt()).play(case.hidden, move)
-  )
-}
+pub fn play(case: Case, move: Move) { change_attempt(case, kept => kept.play(case.hidden, move)) }
 
 // Gives the order that she ran, or none if she can't be asked. If the saved game moves on while she
 // works, she starts again from there.
@@ -70,12 +77,7 @@ pub fn ask_apprentice(case: Case) -> Order? {
     played = history(case).replay()
     if played.apprentice_refusal() is not none { return none }
     advice = await advice_for(played.outlook())
-    is_followed = change(
-      progress => progress.attempts.get_or_insert(case.number, Attempt())
-        .follow(case.hidden, advice)
-    )
-
-    if is_followed { return advice.order }
+    if change_attempt(case, kept => kept.follow(case.hidden, advice)) { return advice.order }
   }
 }
 
@@ -90,11 +92,11 @@ fn advice_for(ahead: Outlook) -> Advice {
   found
 }
 
-pub fn restart(case: Case) {
-  change(progress => progress.attempts.get_or_insert(case.number, Attempt()).restart(case.hidden))
-}
+pub fn restart(case: Case) { change_attempt(case, kept => kept.restart(case.hidden)) }
 
 pub fn stars(number: CaseNumber) -> Int { @saved.value.attempts.get(number)?.stars else 0 }
+
+pub fn surprises(counter: Counter) -> List<CaseNumber> { @saved.value.surprises(counter) }
 
 // The first case whose first game hasn't ended.
 pub fn first_unfinished() -> CaseNumber {

@@ -1,6 +1,7 @@
 // What's saved in the browser, and how to read as much of it as can be read.
 import json { Json }
 import ./rules/attempt { Attempt }
+import ./rules/bakery { Counter }
 import ./rules/casebook { CaseNumber }
 
 pub data Progress is Json {
@@ -9,6 +10,22 @@ pub data Progress is Json {
   // This is some from when play is lost until the player dismisses the notice. It lists the lost
   // cases whose numbers could be read.
   lost: List<Int>? = none,
+}
+
+// The drawn cases on this sheet that have been played. Being saved is the only sign of that, since
+// Play again in an old save left no moves, stars or stage.
+pub fn Progress.surprises(self, counter: Counter) -> List<CaseNumber> {
+  claim every number: CaseNumber {
+    result.has(number)
+      == (number >= 10 and @attempts.has(number) and casebook.counter(number) == counter)
+  }
+
+  claim every at in 1..result.size { result[at - 1] < result[at] }
+
+  @attempts.keys()
+    .filter_map(number => CaseNumber.of(number))
+    .filter(number => casebook.story(number) is none and casebook.counter(number) == counter)
+    .sorted()
 }
 
 pub data Recovered { progress: Progress, is_damaged: Bool }

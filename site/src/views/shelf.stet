@@ -5,6 +5,7 @@ import widgets/dialog
 import ../progress
 import ../rules/bakery { Counter }
 import ../rules/casebook { CaseNumber }
+import ./brief
 import ./dialog_top { DialogTop }
 import ./stars { Stars }
 
@@ -22,14 +23,10 @@ pub view Shelf(current: CaseNumber?, on.close) {
         <section>
           <h3>{plan.title} <small>"{plan.formula_cells().size} formulas"</small></h3>
           for number in 1..=casebook.stories.size if casebook.counter(number) == counter {
-            <a
-              href="?case={number}"
-              aria-current={if number == current { "page" }}
-              on.click={on.close()}
-            >
-              <span>"{number}. {casebook.stories[number - 1].title}"</span>
-              <Stars count={progress.stars(number)}/>
-            </a>
+            <Entry number={number} current={current} on.open={on.close()}/>
+          }
+          for number in progress.surprises(counter) {
+            <Entry number={number} current={current} on.open={on.close()}/>
           }
           <button
             aria-label="A surprise from the {plan.title.lower_ascii()}"
@@ -42,4 +39,11 @@ pub view Shelf(current: CaseNumber?, on.close) {
       }
     </div>
   </dialog.Dialog>
+}
+
+view Entry(number: CaseNumber, current: CaseNumber?, on.open) {
+  <a href="?case={number}" aria-current={if number == current { "page" }} on.click={on.open()}>
+    <span>"{number}. {brief.title(number)}"</span>
+    <Stars count={progress.stars(number)}/>
+  </a>
 }
