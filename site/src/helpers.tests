@@ -50,6 +50,12 @@ pub fn open_with_save(address: Str, save: Str) -> BrowserTab {
   tab
 }
 
+// Opens the list of cases, and gives it the time that it's allowed.
+pub fn open_list(tab: BrowserTab) {
+  tab.click("Cases")
+  wait(2s)
+}
+
 // The stars that the list of cases gives this one.
 pub fn listed_stars(tab: BrowserTab, number: Int) -> Int {
   tab.click("Cases")

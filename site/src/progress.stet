@@ -58,9 +58,9 @@ pub fn Case.new(number: CaseNumber) -> Case {
 // The moves that were made in a case. A view can't add to them, and so can't try a move for free.
 pub type History { hidden: Frozen<Puzzle>, kept: Attempt }
 
-pub fn history(case: Case) -> History {
-  History { hidden: case.hidden, kept: @saved.value.attempts.get(case.number) else Attempt() }
-}
+fn attempt_at(number: CaseNumber) -> Attempt { @saved.value.attempts.get(number) else Attempt() }
+
+pub fn history(case: Case) -> History { History { hidden: case.hidden, kept: attempt_at(case.number) } }
 
 pub fn History.replay(self) -> Game { @kept.replay(@hidden) }
 
@@ -97,6 +97,33 @@ pub fn restart(case: Case) { change_attempt(case, kept => kept.restart(case.hidd
 pub fn stars(number: CaseNumber) -> Int { @saved.value.attempts.get(number)?.stars else 0 }
 
 pub fn surprises(counter: Counter) -> List<CaseNumber> { @saved.value.surprises(counter) }
+
+// What a case's saved game shows of its faulty cell.
+pub type FaultyCell = not_looked_up | secret | named(Text)
+
+// Looking one up means drawing its case and replaying it, which is too slow to do for a whole list
+// while the page waits. Each answer holds only for the game that it came from.
+var looked_up = Map<CaseNumber, (Attempt, FaultyCell)>()
+
+pub fn faulty_cell(number: CaseNumber) -> FaultyCell {
+  (kept, found) = @looked_up.get(number) else return :not_looked_up
+  if kept == attempt_at(number) { found } else { :not_looked_up }
+}
+
+// If the saved game moves on meanwhile, this starts again from there.
+pub fn look_up(number: CaseNumber) {
+  while faulty_cell(number) == :not_looked_up {
+    kept = attempt_at(number)
+
+    // If the worker can't be loaded, the page has to wait after all.
+    found = await worker.run(() => find_faulty_cell(number, kept)) else find_faulty_cell(number, kept)
+    @looked_up[number] = (kept, found)
+  }
+}
+
+fn find_faulty_cell(number: CaseNumber, kept: Attempt) -> FaultyCell {
+  :named(kept.faulty_cell(Case(number).hidden) else return :secret)
+}
 
 // The first case whose first game hasn't ended.
 pub fn first_unfinished() -> CaseNumber {

@@ -35,6 +35,15 @@ pub fn Attempt.is_practice(self, played: Game) -> Bool {
   @stage == :practice or @stars > played.stars()
 }
 
+// The name of the faulty cell. It's half of the answer, so it's none while a game is open.
+pub fn Attempt.faulty_cell(self, hidden: Frozen<Puzzle>) -> Text? {
+  claim (result is none) == (@replay(hidden).outcome == :open)
+  claim if result is some(name) { name == hidden.sheet.cells[hidden.planted.change.cell].name }
+
+  played = @replay(hidden)
+  hidden.sheet.cells[(try played.answer()).change.cell].name
+}
+
 // Makes the move in the latest game, unless it's refused.
 pub fn Attempt.play(edit self, hidden: Frozen<Puzzle>, move: Move) {
   spec before = old self
@@ -111,6 +120,9 @@ pub fn Attempt.restart(edit self, hidden: Frozen<Puzzle>) {
 fn Attempt.play_on(edit self, hidden: Frozen<Puzzle>, steps: [Move?]) {
   spec seen = old self
   claim if seen.replay(hidden).answer() is not none { @stars == seen.stars }
+
+  // Nobody can earn a star from a name in the list of cases.
+  claim if seen.faulty_cell(hidden) returns some(_) { @stars == seen.stars }
 
   for step in steps {
     invariant if seen.has_ended(hidden) { @has_ended(hidden) and @stars == seen.stars }

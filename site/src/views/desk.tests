@@ -1,5 +1,5 @@
 import test_tabs { BrowserTab, css, open_tab }
-import ../helpers { accuse, ask_apprentice, purse, run_order, status }
+import ../helpers { accuse, ask_apprentice, open_list, purse, run_order, status }
 
 with test_tabs
 
@@ -105,7 +105,8 @@ test "an order that two tabs both send is saved and charged once" {
 
 // All that a tab shows but its case's number, with the marks and colors that screen() leaves out.
 fn everything_on(tab: BrowserTab, number: Int) -> Text {
-  var seen = tab.screen().replace("case={number}", "").replace("Case {number}", "")
+  var seen =
+    tab.screen().replace("case={number}", "").replace("Case {number}", "").replace("{number}. ", "")
   for selector in [
     "mark", ".cleared", ".culprit", ".wrong", ".right", ".danger", ".success", ".on",
   ] {
@@ -120,6 +121,9 @@ fn sightings(number: Int, first_move: fn(BrowserTab)) -> List<Text> {
   var seen: List<Text> = [everything_on(tab, number)]
   first_move(tab)
   seen.push(everything_on(tab, number))
+  open_list(tab)
+  seen.push(everything_on(tab, number))
+  tab.click("Close")
   for cell in ["batter", "icing", "bill"] {
     tab.click("Examine {cell}")
     seen.push(everything_on(tab, number))

@@ -23,10 +23,14 @@ pub view Shelf(current: CaseNumber?, on.close) {
         <section>
           <h3>{plan.title} <small>"{plan.formula_cells().size} formulas"</small></h3>
           for number in 1..=casebook.stories.size if casebook.counter(number) == counter {
-            <Entry number={number} current={current} on.open={on.close()}/>
+            <Entry number={number} current={current} on.open={on.close()}>
+              {brief.title(number)}
+            </Entry>
           }
           for number in progress.surprises(counter) {
-            <Entry number={number} current={current} on.open={on.close()}/>
+            <Entry number={number} current={current} on.open={on.close()}>
+              <SurpriseName number={number}/>
+            </Entry>
           }
           <button
             aria-label="A surprise from the {plan.title.lower_ascii()}"
@@ -41,9 +45,26 @@ pub view Shelf(current: CaseNumber?, on.close) {
   </dialog.Dialog>
 }
 
-view Entry(number: CaseNumber, current: CaseNumber?, on.open) {
+view Entry(number: CaseNumber, current: CaseNumber?, children: view(), on.open) {
   <a href="?case={number}" aria-current={if number == current { "page" }} on.click={on.open()}>
-    <span>"{number}. {brief.title(number)}"</span>
+    <span>"{number}. " children()</span>
     <Stars count={progress.stars(number)}/>
   </a>
+}
+
+view SurpriseName(number: CaseNumber) {
+  live faulty_cell = progress.faulty_cell(number)
+
+  // A task stops with its view, so nothing is worked out while the list is closed.
+  task look_up {
+    run while @faulty_cell == :not_looked_up
+
+    await progress.look_up(number)
+  }
+
+  match @faulty_cell {
+    :not_looked_up => "…"
+    :secret => "{brief.title(number)}"
+    :named(cell) => "Trouble in {cell}"
+  }
 }
