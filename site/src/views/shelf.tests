@@ -192,3 +192,28 @@ test "a name follows a game that ends or starts again while it's being looked up
   wait(2s)
   expect listed(tab, :shop) == ["303. {name}"]
 }
+
+test "sixty surprises fit a phone, where the last can be reached and the list closed from there" {
+  set_time_limit(120s)
+  cases = List.filled_by(60, at => `[NUMBER,{"moves":["give_up"]}]`.replace("NUMBER", "{300 + at}"))
+  tab = open_with_save("/", `{"attempts":[` + cases.join(",") + "]}")
+  tab.resize(each(320, 390), 640)
+  open_list(tab)
+  expect Counter.all.all(counter => listed(tab, counter).count(it => it.contains("Trouble")) == 20)
+  expect tab.count(css("dialog a")) == 69
+  expect listed(tab, :shop).first() == "300. Trouble in icing"
+  expect listed(tab, :hotel).last() == "359. Trouble in rate"
+  expect not tab.overflows_horizontally(css("html"))
+    and not tab.overflows_horizontally(css("dialog"))
+
+  last = css("dialog a[href$='case=359']")
+  tab.focus(last)
+  for target in [last, "Close"] {
+    box = tab.bounding_box(target)
+    expect 0.0 <= box.y and box.y + box.height <= 640.0
+  }
+
+  tab.click(last)
+  expect tab.texts(css(".eyebrow")) == ["Case 359 · Hotel account"]
+    and tab.count(css("dialog")) == 0
+}
