@@ -22,10 +22,15 @@ pub fn Progress.surprises(self, counter: Counter) -> List<CaseNumber> {
 
   claim every at in 1..result.size { result[at - 1] < result[at] }
 
-  @attempts.keys()
-    .filter_map(number => CaseNumber.of(number))
-    .filter(number => casebook.story(number) is none and casebook.counter(number) == counter)
-    .sorted()
+  var found = List<CaseNumber>()
+  for saved, _ in @attempts {
+    invariant found.all_distinct(it => it) and every done in found { not _rest.has(done) }
+
+    number = CaseNumber.of(saved) else continue
+    if casebook.story(number) is none and casebook.counter(number) == counter { found.push(number) }
+  }
+
+  found.sorted()
 }
 
 pub data Recovered { progress: Progress, is_damaged: Bool }
