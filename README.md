@@ -67,7 +67,8 @@ The proofs are about calls that return, so they don't rule out a panic.
 **An open case gives away no more than the complaint's figures and the results.** The verdict on a wrong accusation counts as a result.
 - Proved: take two open games on one sheet, with the same figures, results, peek and purse. Whatever their typos and slips are, they show the same readings, suspects and trials' lines, and refuse the same moves for the same reasons. They give the forecast and the apprentice the same facts to work from, and agree on whether trials are needed. Neither gives out its typo, its slip or how many orders show the typo.
 - Checked by the compiler: no view can read the typo or the complaint's order from the puzzle, or play a move that doesn't go through that case's saved game. A new public function in the rules could still hand them over, so add any to `gives_nothing_away` in game.stet.
-- Only tested: the page itself. Two pairs of such cases are played side by side, and their screens are compared. If an ending's slip was put on the sheet, Play again takes it off.
+- Proved: the rules give the list of cases a cell's name exactly when that case's saved game is over, and it's the faulty cell's. From then on, nothing that's played changes the case's stars.
+- Only tested: the page itself. Two pairs of such cases are played side by side, and their screens and lists of cases are compared. The list remembers a name only until that case's saved game changes. If an ending's slip was put on the sheet, Play again takes it off.
 
 **Running an order never leaves more typos than its forecast said, and the apprentice's order always rules out at least one.**
 - Proved: both of those, and that the worst case is exactly the size of the largest group.
@@ -99,6 +100,13 @@ The proofs are about calls that return, so they don't rule out a panic.
 - In an old save, the first game has ended if the case has stars or its saved game is over. A finished game there is shown as the first, unless its case has more stars than it earned.
 - Only tested: that saved moves replay to the same game, that each tab plays on the newest save, and what the page calls practice.
 - This rests on the save. If the browser has no room for a first game's ending, or its case is damaged, that game is forgotten.
+
+**Each surprise that's been played is listed once, under its own sheet, and its entry opens it as it was left. Looking at the list changes no game, purse or stars.**
+- Proved: a sheet's surprises are exactly the saved cases from 10 to 99,999 that are on that sheet, each once, smallest first.
+- Only tested: that a case is saved from its first move and not before, that Play again keeps it, what an entry shows and opens, and that looking saves nothing.
+- A saved case with no moves and no stars is listed, since that's all that Play again left in an old save. A case that starts afresh after damage isn't listed until it's played again.
+- Names are worked out in workers, only while the list is open, and an entry reads "4242. …" until its own comes. If the worker can't be loaded, the page waits for them.
+- Measured by hand: in Chromium on four cores, a list of 60 shows in 0.05 s and has every name in about 0.6 s, or 1 s if they're all solved hotel cases. With no worker those take about 1 s and 2 s.
 
 **Damage to one saved case never costs another.** Only a case that can't be read starts afresh, and it then has a first game again. The other cases and the marks switch are kept, even if the save has lost a bracket or been cut short.
 - A notice says that play was lost, and names each case whose number can be read. It stays, through reloads and in every tab, until it's dismissed.
