@@ -60,7 +60,9 @@ pub type History { hidden: Frozen<Puzzle>, kept: Attempt }
 
 fn attempt_at(number: CaseNumber) -> Attempt { @saved.value.attempts.get(number) else Attempt() }
 
-pub fn history(case: Case) -> History { History { hidden: case.hidden, kept: attempt_at(case.number) } }
+pub fn history(case: Case) -> History {
+  History { hidden: case.hidden, kept: attempt_at(case.number) }
+}
 
 pub fn History.replay(self) -> Game { @kept.replay(@hidden) }
 
@@ -116,7 +118,8 @@ pub fn look_up(number: CaseNumber) {
     kept = attempt_at(number)
 
     // If the worker can't be loaded, the page has to wait after all.
-    found = await worker.run(() => find_faulty_cell(number, kept)) else find_faulty_cell(number, kept)
+    found =
+      await worker.run(() => find_faulty_cell(number, kept)) else find_faulty_cell(number, kept)
     @looked_up[number] = (kept, found)
   }
 }
