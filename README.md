@@ -39,7 +39,9 @@ It's written in Stet, whose pages are experimental, and it has only been tried i
 
 ## The rules that it keeps
 
-The proofs are about calls that return, so they don't rule out a panic.
+Every proof below has two limits:
+- It covers the game's rules, and not the page around them. Turning a click or a key into a move, saving the moves, rebuilding a game from them, and all that's drawn are only tested. REVIEWS.md lists the known bugs there.
+- It says that an answer is right if one is given. It doesn't rule out a panic, which is a stop with an error.
 
 **All quantities are whole numbers, with stated rounding.** A formula can only divide inside ROUNDUP, ROUNDDOWN or ROUND, which takes a half up.
 - Proved: each of the three roundings gives exactly the number that it should.
@@ -50,14 +52,14 @@ The proofs are about calls that return, so they don't rule out a panic.
 **A typo is planted only if a known legal order exposes it.** That order is the customer's complaint. It may be an order for nothing, since that's legal.
 - Proved: in every puzzle, the complaint is a legal order whose totals come out wrong, and the typo is one of the allowed ones. The complaint's two figures are a wrong total for that order, and what it should have been.
 - Proved: for each allowed typo in any other cell, some legal order gives different totals, so the totals alone can tell the two apart.
-- These hold because each typo is checked against the legal orders as it's planted. It's proved that the check misses no legal order, and that it takes every allowed typo that is exposed, stays whole and can be told apart.
+- Each typo is checked against the legal orders as it's planted. It's proved that this check misses no legal order, and accepts every allowed typo that meets these rules.
 - Proved: opening a case comes to an end. After 1,000 failed draws it would stop with a panic.
 - Only tested: that the nine stories' typos can be planted, and that a drawn case gets one of its own. The tests try a sample, and slow/every_case.stet finds that each of the 99,990 takes at most 100 draws.
 
 **A cell is cleared only when none of its allowed typos could explain the results so far.** The help lists the allowed typos. The results are the trials, the peek, and the baker's verdict that the typo is in another cell. The complaint's figures clear nothing. They're the player's own clue, and counting them would leave case 1 with one typo before any trial.
 - Proved: a typo is left exactly when it fits all that the trials and the peek showed, and the baker hasn't said that the typo is in another cell. A cell is cleared exactly when none of its typos is left.
 - Proved: the faulty cell is never cleared, whatever is played.
-- Only tested: that a trial's line counts just what that trial added, whichever verdicts came before or after it.
+- Only tested: the count of typos that a trial ruled out, whichever verdicts came before or after it.
 - Only tested: that the allowed typos are those in the help. The whole list for every cell of each sheet is compared with a separate plain model.
 
 **The locked copy shows only its totals, and one middle cell for a price.**
@@ -65,21 +67,22 @@ The proofs are about calls that return, so they don't rule out a panic.
 - Only tested, for every cell of each sheet: which cells are the totals, and which are in the middle.
 
 **An open case gives away no more than the complaint's figures and the results.** The verdict on a wrong accusation counts as a result.
-- Proved: take two open games on one sheet, with the same figures, results, peek and purse. Whatever their typos and slips are, they show the same readings, suspects and trials' lines, and refuse the same moves for the same reasons. They give the forecast and the apprentice the same facts to work from, and agree on whether trials are needed. Neither gives out its typo, its slip or how many orders show the typo.
+- Proved: take two open games on one sheet, with the same figures, results, peek and purse. Whatever their typos and slips are, they show the same values and suspects, say the same of what each trial ruled out, and refuse the same moves for the same reasons. They give the forecast and the apprentice the same facts to work from, and agree on whether trials are needed. Neither gives out its typo, its slip or how many orders show the typo.
 - Checked by the compiler: no view can read the typo or the complaint's order from the puzzle, or play a move that doesn't go through that case's saved game. A new public function in the rules could still hand them over, so add any to `gives_nothing_away` in game.stet.
-- Proved: the rules give the list of cases a cell's name exactly when that case's saved game is over, and it's the faulty cell's. From then on, nothing that's played changes the case's stars.
+- Proved: a case's faulty cell is named for the list exactly when its saved game is over. From then on, nothing that's played changes the case's stars.
 - Only tested: the page itself. Two pairs of such cases are played side by side, and their screens and lists of cases are compared. The list remembers a name only until that case's saved game changes. If an ending's slip was put on the sheet, Play again takes it off.
 
 **Running an order never leaves more typos than its forecast said, and the apprentice's order always rules out at least one.**
 - Proved: both of those, and that the worst case is exactly the size of the largest group.
-- Proved: her order is legal, no legal order has a smaller worst case, and a tie goes to the smallest inputs. Her advice is followed exactly when she can be asked, and the game still has the typos and the peek that she worked from.
+- Proved: her order is legal, no legal order has a smaller worst case, and a tie goes to the smallest inputs.
+- Proved: her order is run exactly when she can still be asked, and neither the typos left nor the peek changed while she worked.
 - Her order is saved with the move, so a reload never searches. A replay checks that it's legal, new and paid for, and not that it was the best.
 - If the saved game moves on while she works, she starts again from there. If it ends, or you leave the case, she's called off and costs nothing.
-- Only tested: starting again and being called off, that pressing again meanwhile buys nothing, and that the forecast counts the same typos as the rest of the page.
+- Only tested: starting again and being called off, that pressing again while she works buys nothing, and that the forecast counts the same typos as the rest of the page.
 - Measured by hand: in Chromium she takes about 0.6 s on the hotel's sheet with every typo left. She searches in a worker, or on the page's own thread if that can't be loaded.
 
 **The page says that no more trials are needed exactly when every typo left would solve the case.**
-- Proved: the rules give that answer exactly then, in any open game and with any purse. Otherwise she can be asked exactly when there are 3 coins.
+- Proved: that holds in any open game, with any purse. While trials are still needed, the apprentice can be asked exactly when there are at least 3 coins.
 - Only tested: that no allowed typo makes a legal order panic, which that proof supposes. Every typo is run on every order.
 
 **The player finishes by naming the cell and typing what it really says.** A formula in the faulty cell wins if it fits the results and no order's totals tell it from the real one.
@@ -91,15 +94,15 @@ The proofs are about calls that return, so they don't rule out a panic.
 - Proved: the purse starts at 20 and never goes below zero. A trial costs exactly 1, the peek 2, the apprentice 3 and the slip 6, and no order is sold twice. A move that's refused changes nothing.
 - Proved: an accusation is turned away for free exactly when the game is over, its cell is cleared or has no formula, or its formula can't be read, is unchanged, contradicts a result or was already tried there.
 - Proved: the baker says that the typo is in another cell only when it is, and nobody is then fined for that cell again.
-- Proved: any other wrong accusation costs exactly 7. With fewer than 7 coins it empties the purse and loses the case, and no other move loses one but giving up.
-- Proved: a solved case has three stars from 15 coins, two from 8, and otherwise one.
+- Proved: every wrong accusation that isn't turned away costs exactly 7, including one that gets that verdict. With fewer than 7 coins it empties the purse and loses the case. The only other way to lose is to give up.
+- Proved: a solved first game earns three stars from 15 coins, two from 8, and otherwise one.
 
 **Only a case's first game earns stars.** It ends when it's solved, lost or given up, since each of those shows the typo. Every later game is practice, with the same purse, prices and rules. With no case number, the page opens the first case whose first game hasn't ended.
 - Proved: once a case's typo has been shown, no run of moves and Play agains changes its stars.
 - Proved: the move that ends a first game gives the case that game's stars, even none. Play again after an ending starts a practice game, and leaves an open game alone. No move turns practice into a first game, or the other way round.
 - In an old save, the first game has ended if the case has stars or its saved game is over. A finished game there is shown as the first, unless its case has more stars than it earned.
-- Only tested: that saved moves replay to the same game, that each tab plays on the newest save, and what the page calls practice.
-- This rests on the save. If the browser has no room for a first game's ending, or its case is damaged, that game is forgotten.
+- Only tested: which case opens with no number, that each tab plays on the newest save, and what the page calls practice.
+- This rests on the save. A first game is forgotten if the browser has no room for its ending, or if its case is damaged. If two tabs save at the same instant, one's move can be lost.
 
 **Each surprise that's been played is listed once, under its own sheet, and its entry opens it as it was left. Looking at the list changes no game, purse or stars.**
 - Proved: a sheet's surprises are exactly the saved cases from 10 to 99,999 that are on that sheet, each once, smallest first.
@@ -111,10 +114,11 @@ The proofs are about calls that return, so they don't rule out a panic.
 **Damage to one saved case never costs another.** Only a case that can't be read starts afresh, and it then has a first game again. The other cases and the marks switch are kept, even if the save has lost a bracket or been cut short.
 - A notice says that play was lost, and names each case whose number can be read. It stays, through reloads and in every tab, until it's dismissed.
 - Before damaged text is written over, it's copied to `dessert-sheet-typo.unread`, if the browser has room.
-- Damage that leaves a sound save, such as one changed digit, can't be noticed. If two saved cases have one number, the first is kept and the notice is shown.
+- Damage that leaves a readable save, such as one changed digit, isn't noticed.
+- There's one exception to the rule. If damage gives a case the number of another saved case, only the one that was saved first is kept, even if that's the damaged one. The notice is shown, but names neither.
 - Only tested: all of this. The tests change each character of each case, put drawn junk in its place, and cut the save short at every length.
 
-The lamps, saving, an ending's count of orders, and all that the page draws are only tested. Page tests read the figures back, and cover two tabs, a tab that's out of date, damaged saves and a phone's width.
+The lamps and an ending's count of orders are only tested. Page tests read the figures back, and cover two tabs, a tab that's out of date, damaged saves and a phone's width.
 
 ## Where the brief was silent
 
