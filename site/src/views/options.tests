@@ -1,4 +1,4 @@
-import test_tabs { BrowserTab, css, open_tab, wait }
+import test_tabs { BrowserTab, becomes_true, css, open_tab, wait }
 import ../helpers {
   accuse, ask_apprentice, give_up, peek, purse, run_order, status, storage_key, typos_left,
 }
@@ -86,6 +86,29 @@ test "on the hotel's sheet she's shown working, and pressing again meanwhile buy
   expect orders(tab) == ["9 éclairs, 11 pies, 1 day, 3 years by the apprentice"]
   expect tab.texts(css(".outcome")).last() == "$231, not $222"
   expect purse(tab) == "17 coins" and typos_left(tab) == 31 and tab.is_enabled(ask)
+}
+
+test "a second press within half a second buys nothing, though she has already answered" {
+  tab = open_tab("/?case=2")
+  tab.click(ask)
+  wait(each(100ms, 150ms, 300ms, 450ms))
+  expect purse(tab) == "17 coins"
+  tab.click(ask)
+  wait(3s)
+  expect orders(tab) == ["32 cupcakes, 7 cakes by the apprentice"] and purse(tab) == "17 coins"
+  accuse(tab, "packing", "MAX(boxes, 5)")
+  expect tab.count(css(".result .earned")) == 3
+}
+
+test "a press one second after she has answered buys another order" {
+  tab = open_tab("/?case=3")
+  tab.click(ask)
+  expect becomes_true(3s, () => purse(tab) == "17 coins")
+  wait(1s)
+  ask_apprentice(tab)
+  expect orders(tab)
+    == ["5 cupcakes, 2 cakes by the apprentice", "32 cupcakes, 7 cakes by the apprentice"]
+  expect purse(tab) == "14 coins"
 }
 
 test "after a peek at minutes, one order of hers leaves case 8 one typo" {
