@@ -1,4 +1,4 @@
-import test_tabs { BrowserTab, css, open_tab }
+import test_tabs { BrowserTab, css, open_tab, wait }
 import ../helpers { accuse, ask_apprentice, open_list, purse, run_order, status }
 
 with test_tabs
@@ -59,6 +59,34 @@ test "the same order isn't charged twice" {
   expect tab.is_disabled("Run this order")
   tab.press_in("cakes", "enter")
   expect purse(tab) == "19 coins"
+}
+
+// Everything that costs coins, and the cell whose dialog it's in.
+table Purchase | button: Str          | price: Int | cell: Str? {
+  trial        | "Run this order"     | 1          | none
+  peek         | "Peek"               | 2          | "price"
+  apprentice   | "Ask the apprentice" | 3          | none
+  slip         | "Find the lost slip" | 6          | none
+  miss         | "Accuse packing"     | 7          | "packing"
+}
+
+test "whatever is bought, presses within half a second of the first are charged once" {
+  set_time_limit(120s)
+  (purchase, is_by_key) = (each(Purchase.all), each(false, true))
+  (gap, repeats) = each((5ms, 3), (160ms, 3), (495ms, 1))
+  tab = open_tab("/?case=3")
+  if purchase.cell is some(cell) { tab.click("Examine {cell}") }
+  if purchase == :miss { tab.type("What does it really say?", "MAX(boxes, 4)") }
+  for _ in 0..=repeats {
+    if tab.is_visible(purchase.button) and tab.is_enabled(purchase.button) {
+      if is_by_key { tab.press_in(purchase.button, "enter") } else { tab.click(purchase.button) }
+    }
+
+    wait(gap)
+  }
+
+  wait(3s)
+  expect purse(tab) == "{20 - purchase.price} coins"
 }
 
 test "an order that's blank, fractional or too large can't be run" {
