@@ -23,7 +23,7 @@ A surprise whose game is over is named after its faulty cell, as in "4242. Troub
 An order's *result* is its totals, and the peeked cell once you've peeked, with `#NUM!` as one value. Group the typos left by the result that each would give, and the order's *worst case* is the size of the largest group. The complaint's figures play no part.
 
 - **The forecast** is free. While a game is open and the marks are on, the run bar gives the worst case of any legal order that hasn't been run, or says that it can't rule out any typo.
-- **The apprentice** runs the legal order with the smallest worst case, as often as you can pay her. A tie goes to the smallest first input, then the second, and so on. Her order is a trial like any other, and the notebook marks it as hers.
+- **The apprentice** runs the legal order with the smallest worst case, as often as you can pay her. A tie goes to the smallest first input, then the second, and so on. Her order is a trial like any other, and the notebook marks it as hers. A press within half a second of the one that asked her buys nothing, however quickly she answers.
 - **No more trials are needed** once no legal order's totals tell the typos left apart. The page then says so, whatever the purse holds, and she can't be asked. It never lists those typos.
 - **Every ending** says how many legal orders give a wrong total, and gives the lost slip's order, which a click puts on the unlocked sheet for free.
 
@@ -96,6 +96,7 @@ Every proof below has two limits:
 - Proved: the baker says that the typo is in another cell only when it is, and nobody is then fined for that cell again.
 - Proved: every wrong accusation that isn't turned away costs exactly 7, including one that gets that verdict. With fewer than 7 coins it empties the purse and loses the case. The only other way to lose is to give up.
 - Proved: a solved first game earns three stars from 15 coins, two from 8, and otherwise one.
+- Only tested: that presses within half a second of the first are charged once, for each thing that has a price, by mouse and by key.
 
 **Only a case's first game earns stars.** It ends when it's solved, lost or given up, since each of those shows the typo. Every later game is practice, with the same purse, prices and rules. With no case number, the page opens the first case whose first game hasn't ended.
 - Proved: once a case's typo has been shown, no run of moves and Play agains changes its stars.

@@ -45,14 +45,25 @@ pub view Options(played: Game, edit is_apprentice_working: Bool, on.move: Move) 
   </section>
 }
 
+const double_press_ms = 500.0
+
 view Apprentice(played: Game, edit is_working: Bool) {
+  var asked_at: F64? = none
   live refusal = played.apprentice_refusal()
+
+  // She can answer between the halves of a double click. A busy page hears a press late, so this
+  // goes by when it was made.
+  fn ask(pressed_at: F64) {
+    if @asked_at is some(asked_at) and pressed_at - asked_at <= double_press_ms { return }
+    @asked_at = pressed_at
+    @is_working = true
+  }
 
   <div class="apprentice">
     <button
       aria-label="Ask the apprentice"
       disabled={@is_working or @refusal is not none}
-      on.click={@is_working = true}
+      on.click={ask(event.time_stamp)}
     >
       "Ask the apprentice"
       <Coins count={game.apprentice_price}/>

@@ -111,6 +111,15 @@ test "a press one second after she has answered buys another order" {
   expect purse(tab) == "14 coins"
 }
 
+test "the half second runs from the press that asked her, and not from one that bought nothing" {
+  tab = open_tab("/?case=3")
+  for coins in [17, 17, 14, 14, 11] {
+    tab.click(ask)
+    wait(260ms)
+    expect purse(tab) == "{coins} coins"
+  }
+}
+
 test "after a peek at minutes, one order of hers leaves case 8 one typo" {
   set_time_limit(120s)
   tab = open_tab("/?case=8")
