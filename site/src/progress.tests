@@ -232,3 +232,44 @@ test "dismissing a notice doesn't dismiss newer damage that it didn't show" {
   tab.click("Dismiss")
   expect notice(tab) == "{lost_play} Cases 2 and 3 have started afresh."
 }
+
+fn is_warning(tab: BrowserTab) -> Bool {
+  tab.screen().contains("Your changes couldn't be saved on this device.")
+}
+
+// Runs an order that can't be saved, and dismisses the warning.
+fn fail_to_save(tab: BrowserTab) {
+  tab.set_storage_full(true)
+  run_order(tab, 9, 2)
+  expect is_warning(tab)
+  tab.click("Dismiss")
+  expect not is_warning(tab)
+}
+
+test "after a failed save, a tab saves again, along with what another tab has saved since" {
+  first = open_tab("/?case=3")
+  fail_to_save(first)
+  first.set_storage_full(false)
+  second = open_tab("/?case=2")
+  make_press(second, :solve)
+  accuse(first, "discount", "IF(price > 60, ROUNDDOWN(price / 10), 0)")
+  for tab in [first, second] {
+    expect not is_warning(tab) and listed_stars(tab, 2) == 3 and listed_stars(tab, 3) == 3
+    tab.reload()
+    expect listed_stars(tab, 2) == 3 and listed_stars(tab, 3) == 3
+  }
+}
+
+test "a dismissed warning comes back, and what couldn't be saved is saved once there's room" {
+  tab = open_tab("/?case=3")
+  fail_to_save(tab)
+  run_order(tab, 1, 0)
+  expect purse(tab) == "18 coins" and is_warning(tab)
+  tab.set_storage_full(false)
+  run_order(tab, 2, 0)
+  expect not is_warning(tab)
+  tab.reload()
+  expect tab.texts(css(".notebook td:has(button)"))
+    == ["2 cupcakes, 0 cakes", "1 cupcake, 0 cakes", "9 cupcakes, 2 cakes"]
+  expect purse(tab) == "17 coins"
+}
