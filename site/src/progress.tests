@@ -273,3 +273,94 @@ test "a dismissed warning comes back, and what couldn't be saved is saved once t
     == ["2 cupcakes, 0 cakes", "1 cupcake, 0 cakes", "9 cupcakes, 2 cakes"]
   expect purse(tab) == "17 coins"
 }
+
+// Leaves a tab in case 2 with play that isn't saved, where this press can be made.
+fn unsaved_before(press: Press) -> BrowserTab {
+  tab = open_tab("/?case=2")
+  fail_to_save(tab)
+  if press == :play_again {
+    give_up(tab)
+    tab.click("Dismiss")
+  }
+
+  tab
+}
+
+test "every press that isn't saved brings the warning back, where it can be dismissed" {
+  set_time_limit(120s)
+  press = each(Press.all)
+  tab = unsaved_before(press)
+  make_press(tab, press)
+  expect is_warning(tab)
+  tab.click("Dismiss")
+  expect not is_warning(tab)
+}
+
+test "after a failed save, every press is made on a save that the tab hadn't heard of" {
+  set_time_limit(120s)
+  press = each(Press.all)
+  (tab, control) = (unsaved_before(press), open_tab("/?case=2", browser: "never full"))
+  if press == :play_again { give_up(control) }
+  tab.set_storage_full(false)
+  moves = if press == :play_again { `"give_up"` } else { `{"try_order":[0,8]}` }
+  newer = `{"attempts":[[1,{"moves":[],"stars":3}],[2,{"moves":[` + moves + `],"stars":0}]]}`
+  for it in [tab, control] {
+    it.store(:local, storage_key, newer, is_heard: false)
+    make_press(it, press)
+  }
+
+  expect tab.stored(:local, storage_key) == control.stored(:local, storage_key)
+  expect tab.stored(:local, storage_key) != newer and not is_warning(tab)
+}
+
+// Two tabs share a case, and the third has another.
+table Seat | number: CaseNumber {
+  left     | 3
+  middle   | 3
+  right    | 2
+}
+
+type Step = run(Seat, is_full: Bool) | reload(Seat)
+type Steps = List<Step> where it.size <= 10
+
+// The cupcakes in each trial of a case, oldest first.
+fn saved_trials(tab: BrowserTab, number: Int) -> List<Int> {
+  stored = json.decode<Progress>(tab.stored(:local, storage_key) else "\{}")
+  moves = stored.attempts.get(number)?.moves else return []
+  moves.filter_map(move => if move is :try_order(order) { order[0] } else { none })
+}
+
+test "however tabs take turns and storage fills, each move is saved or warned of" (steps: Steps) {
+  set_time_limit(120s)
+  tabs = Seat.all.map(seat => open_tab("/?case={seat.number}"))
+  var by_case = Map.of([2, 3], number => (number, List<Int>()))
+  var unsaved = Seat.all.map(_ => List<Int>())
+  for cupcakes, step in steps {
+    match step {
+      :reload(seat) => {
+        tabs[Int(seat)].reload()
+        unsaved[Int(seat)].clear()
+      }
+      :run(seat, is_full) => {
+        tab = tabs[Int(seat)]
+        tab.set_storage_full(is_full)
+        run_order(tab, cupcakes, 0)
+        unsaved[Int(seat)].push(cupcakes)
+        expect is_warning(tab) == is_full
+
+        // Every other warning is left on the screen.
+        if is_full and cupcakes % 2 == 0 { tab.click("Dismiss") }
+        if not is_full {
+          by_case.get_or_insert(seat.number, []).extend(unsaved[Int(seat)])
+          for edit trials in unsaved { trials.clear() }
+        }
+      }
+    }
+
+    for seat in Seat.all {
+      (tab, kept) = (tabs[Int(seat)], by_case.get(seat.number) else [])
+      expect saved_trials(tab, seat.number) == kept
+      expect purse(tab) == "{20 - kept.size - unsaved[Int(seat)].size} coins"
+    }
+  }
+}
