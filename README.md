@@ -103,7 +103,7 @@ Every proof below has two limits:
 - Proved: the move that ends a first game gives the case that game's stars, even none. Play again after an ending starts a practice game, and leaves an open game alone. No move turns practice into a first game, or the other way round.
 - In an old save, the first game has ended if the case has stars or its saved game is over. A finished game there is shown as the first, unless its case has more stars than it earned.
 - Only tested: which case opens with no number, that each tab plays on the newest save, and what the page calls practice.
-- This rests on the save. A first game is forgotten if the browser has no room for its ending, or if its case is damaged. If two tabs save at the same instant, one's move can be lost.
+- This rests on the save. A first game is forgotten if the browser has no room for its ending, or if its case is damaged.
 
 **Each surprise that's been played is listed once, under its own sheet, and its entry opens it as it was left. Looking at the list changes no game, purse or stars.**
 - Proved: a sheet's surprises are exactly the saved cases from 10 to 99,999 that are on that sheet, each once, smallest first.
@@ -111,6 +111,12 @@ Every proof below has two limits:
 - A saved case with no moves and no stars is listed, since that's all that Play again left in an old save. A case that starts afresh after damage isn't listed until it's played again.
 - Names are worked out in workers, only while the list is open, and an entry reads "4242. …" until its own comes. If the worker can't be loaded, the page waits for them.
 - Measured by hand: in Chromium on four cores, a list of 60 shows in 0.05 s and has every name in about 0.6 s, or 1 s if they're all solved hotel cases. With no worker those take about 1 s and 2 s.
+
+**Each move is saved, or the page says that it wasn't. No tab wipes out what another has already saved.**
+- Each move that isn't saved shows the warning, even if it was dismissed before. It goes when it's dismissed, or once a save works.
+- Once there's room, a tab's next move is saved, along with its play that couldn't be. **If another tab saves in between, that unsaved play is lost,** in every case, and the tab follows the save again.
+- If two tabs save at the same instant, one's move can be lost with no warning.
+- Only tested: all of this. The tests make every kind of press after a failed save, and have three tabs take drawn turns while storage fills and empties.
 
 **Damage to one saved case never costs another.** Only a case that can't be read starts afresh, and it then has a first game again. The other cases and the marks switch are kept, even if the save has lost a bracket or been cut short.
 - A notice says that play was lost, and names each case whose number can be read. It stays, through reloads and in every tab, until it's dismissed.
@@ -132,8 +138,8 @@ The lamps and an ending's count of orders are only tested. Page tests read the f
 
 site/src/rules has the rules, with no vars or views. Read `formula`, `sheet`, `typos`, `puzzle`, `evidence`, `outlook`, `apprentice`, `game` and `attempt` in that order. Their longer lemmas are in site/src/rules/proofs. site/src/progress.stet saves each game as its moves, site/src/save.stet reads them back, and site/src/views draws the game, starting from `desk`. A change to a sheet or to the allowed typos changes the drawn cases, and so what old links and saves mean. A test pins three of them, and slow/every_case.stet pins them all.
 
-It uses Stet's look, dialogs and icons, and extra/data_table for both tables. These parts were left out:
+It uses Stet's look, dialogs and icons, extra/data_table for both tables, and a toast for the warning of a failed save. These parts were left out:
 - data_table and its grid, for the sheet itself, which is a diagram of cards and wires and has no rows to sort or edit.
 - code_view and its CodeField, since a formula is one line, needs marks on single tokens, and is sent by Enter.
 - diff_view, since the ending compares just one token.
-- toasts, since a trial's result should stay on the screen. The notice of lost play isn't one either, since it follows the save, through reloads and other tabs.
+- toasts, for a trial's result, which should stay on the screen. The notice of lost play isn't one either, since it follows the save, through reloads and other tabs.

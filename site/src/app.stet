@@ -6,6 +6,7 @@ import ./rules/casebook { CaseNumber }
 import ./views/desk { Desk }
 import ./views/help { Help }
 import ./views/loss_notice { LossNotice }
+import ./views/save_warning { SaveWarning }
 import ./views/shelf { Shelf }
 
 // With this, the built site works from any folder.
@@ -47,6 +48,7 @@ view Page() {
     }
     if @overlay == :shelf { <Shelf current={@number} on.close={@overlay = none}/> }
     if @overlay == :help { <Help on.close={@overlay = none}/> }
+    <SaveWarning/>
   </div>
 }
 

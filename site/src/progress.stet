@@ -13,15 +13,50 @@ import ./save { Progress }
 
 const storage_key = "dessert-sheet-typo"
 
-live saved = storage.slot(storage_key, Progress {}, from_text: text => save.read(text).progress)
+live slot = storage.slot(
+  storage_key,
+  Progress {},
+  from_text: text => save.read(text).progress,
+  shows_notice: false,
+)
 
-// Every save goes through here, so that damaged text is copied before it's written over.
+// After a failed save the slot holds the unsaved play, and stops following other tabs. If the text
+// in storage then changes, what it says takes the slot's place until this tab's next save.
+var seen_text: Text? = none
+var newer_save: Progress? = none
+live other_tabs = storage.watch(storage_key, on.outside_change: catch_up())
+live saved = @newer_save else @slot.value
+
+fn catch_up() {
+  @slot.read_again()
+  text = Storage.get(:local, storage_key)
+  if @slot.has_failed and text != @seen_text {
+    @newer_save = text.map(it => save.read(it).progress) else Progress {}
+  }
+
+  @seen_text = text
+}
+
+// Each save that fails sets this, and dismissing the warning or a save that works clears it.
+pub var warns_of_failed_save = false
+
+pub fn dismiss_warning() { @warns_of_failed_save = false }
+
+// Every save goes through here, so that it's made on the newest one, damaged text is copied before
+// it's written over, and a failure is told.
 fn change<R: Owned>(make_change: pure fn(edit Progress) -> R) -> R {
-  if Storage.get(:local, storage_key) is some(text) and save.read(text).is_damaged {
+  catch_up()
+  if @seen_text is some(text) and save.read(text).is_damaged {
     _ = Storage.set(:local, "{storage_key}.unread", text)
   }
 
-  @saved.change(make_change)
+  // The slot's own `change` never saves again once another tab has saved after a failure.
+  var progress = copy @saved
+  outcome = make_change(edit progress)
+  @slot.set(progress)
+  @newer_save = none
+  @warns_of_failed_save = @slot.has_failed
+  outcome
 }
 
 // A case is listed once it's saved, so a press that's refused mustn't save it.
@@ -35,7 +70,7 @@ fn change_attempt<R: Owned>(case: Case, make_change: pure fn(edit Attempt) -> R)
 }
 
 // The cases to name in a notice that saved play was lost, or none if there's nothing to tell.
-pub live lost = @saved.value.lost
+pub live lost = @saved.lost
 
 // A tab that's out of date mustn't dismiss a loss that it hasn't shown.
 pub fn dismiss_loss() {
@@ -44,7 +79,7 @@ pub fn dismiss_loss() {
 }
 
 // Turning the marks off makes a harder game.
-pub live shows_marks = @saved.value.shows_marks
+pub live shows_marks = @saved.shows_marks
 
 pub fn show_marks(is_on: Bool) { change(progress => progress.shows_marks = is_on) }
 
@@ -58,7 +93,7 @@ pub fn Case.new(number: CaseNumber) -> Case {
 // The moves that were made in a case. A view can't add to them, and so can't try a move for free.
 pub type History { hidden: Frozen<Puzzle>, kept: Attempt }
 
-fn attempt_at(number: CaseNumber) -> Attempt { @saved.value.attempts.get(number) else Attempt() }
+fn attempt_at(number: CaseNumber) -> Attempt { @saved.attempts.get(number) else Attempt() }
 
 pub fn history(case: Case) -> History {
   History { hidden: case.hidden, kept: attempt_at(case.number) }
@@ -74,7 +109,7 @@ pub fn play(case: Case, move: Move) { change_attempt(case, kept => kept.play(cas
 // Gives the order that she ran, or none if she can't be asked. If the saved game moves on while she
 // works, she starts again from there.
 pub fn ask_apprentice(case: Case) -> Order? {
-  @saved.read_again()
+  catch_up()
   loop {
     played = history(case).replay()
     if played.apprentice_refusal() is not none { return none }
@@ -96,9 +131,9 @@ fn advice_for(ahead: Outlook) -> Advice {
 
 pub fn restart(case: Case) { change_attempt(case, kept => kept.restart(case.hidden)) }
 
-pub fn stars(number: CaseNumber) -> Int { @saved.value.attempts.get(number)?.stars else 0 }
+pub fn stars(number: CaseNumber) -> Int { @saved.attempts.get(number)?.stars else 0 }
 
-pub fn surprises(counter: Counter) -> List<CaseNumber> { @saved.value.surprises(counter) }
+pub fn surprises(counter: Counter) -> List<CaseNumber> { @saved.surprises(counter) }
 
 // What a case's saved game shows of its faulty cell.
 pub type FaultyCell = not_looked_up | secret | named(Text)
@@ -131,7 +166,7 @@ fn find_faulty_cell(number: CaseNumber, kept: Attempt) -> FaultyCell {
 // The first case whose first game hasn't ended.
 pub fn first_unfinished() -> CaseNumber {
   for number in 1..casebook.last_case {
-    kept = @saved.value.attempts.get(number) else return number
+    kept = @saved.attempts.get(number) else return number
 
     // Opening a case is too slow to do for each one that's been played.
     if kept.is_saved_as_ended() { continue }

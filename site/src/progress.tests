@@ -1,4 +1,5 @@
 import json
+import random
 import test_tabs { BrowserTab, css, open_tab }
 import ./helpers { accuse, give_up, listed_stars, open_with_save, purse, run_order }
 
@@ -238,9 +239,9 @@ fn is_warning(tab: BrowserTab) -> Bool {
 }
 
 // Runs an order that can't be saved, and dismisses the warning.
-fn fail_to_save(tab: BrowserTab) {
+fn fail_to_save(tab: BrowserTab, cakes: Int = 2) {
   tab.set_storage_full(true)
-  run_order(tab, 9, 2)
+  run_order(tab, 9, cakes)
   expect is_warning(tab)
   tab.click("Dismiss")
   expect not is_warning(tab)
@@ -277,7 +278,9 @@ test "a dismissed warning comes back, and what couldn't be saved is saved once t
 // Leaves a tab in case 2 with play that isn't saved, where this press can be made.
 fn unsaved_before(press: Press) -> BrowserTab {
   tab = open_tab("/?case=2")
-  fail_to_save(tab)
+
+  // With fewer cakes the trial would contradict the wrong accusation, which then couldn't be made.
+  fail_to_save(tab, cakes: 8)
   if press == :play_again {
     give_up(tab)
     tab.click("Dismiss")
@@ -321,7 +324,15 @@ table Seat | number: CaseNumber {
 }
 
 type Step = run(Seat, is_full: Bool) | reload(Seat)
-type Steps = List<Step> where it.size <= 10
+
+// Each step takes a third of a second, which is too slow for the usual hundreds of drawn runs.
+fn draw_steps(seed: u64) -> List<Step> {
+  var rng = random.new(seed)
+  List.filled_by(16, _ => {
+    seat = Seat.all[rng.below(Seat.all.size)]
+    if rng.below(7) == 0 { Step.reload(seat) } else { :run(seat, rng.below(2) == 0) }
+  })
+}
 
 // The cupcakes in each trial of a case, oldest first.
 fn saved_trials(tab: BrowserTab, number: Int) -> List<Int> {
@@ -330,8 +341,9 @@ fn saved_trials(tab: BrowserTab, number: Int) -> List<Int> {
   moves.filter_map(move => if move is :try_order(order) { order[0] } else { none })
 }
 
-test "however tabs take turns and storage fills, each move is saved or warned of" (steps: Steps) {
+test "however tabs take turns and storage fills, each move is saved or warned of" {
   set_time_limit(120s)
+  steps = draw_steps(u64(each(1..=8)))
   tabs = Seat.all.map(seat => open_tab("/?case={seat.number}"))
   var by_case = Map.of([2, 3], number => (number, List<Int>()))
   var unsaved = Seat.all.map(_ => List<Int>())
@@ -363,4 +375,24 @@ test "however tabs take turns and storage fills, each move is saved or warned of
       expect purse(tab) == "{20 - kept.size - unsaved[Int(seat)].size} coins"
     }
   }
+}
+
+test "after a failed save, a tab follows a save that's cleared or damaged, and saves again" {
+  tab = open_with_save("/?case=3", `{"attempts":[[4,{"moves":[],"stars":3}]]}`)
+  fail_to_save(tab)
+  text: Str? = each(none, some(damaged_in_case_3))
+  tab.store(:local, storage_key, text)
+  expect purse(tab) == "20 coins" and listed_stars(tab, 4) == 0
+  run_order(tab, 1, 0)
+  expect is_warning(tab)
+  tab.set_storage_full(false)
+  run_order(tab, 2, 0)
+  expect saved_trials(tab, 3) == [1, 2] and tab.stored(:local, "{storage_key}.unread") == text
+}
+
+test "a save that drops a later version's field keeps the old text" {
+  later = `{"attempts":[[3,{"moves":[],"stars":2,"hints":1}]],"shows_marks":true}`
+  tab = open_with_save("/?case=3", later)
+  run_order(tab, 1, 0)
+  expect tab.stored(:local, "{storage_key}.replaced") == later
 }
