@@ -53,6 +53,23 @@ test "the marks can be turned off, on the sheet and in a cell's dialog" {
   expect tab.count(css("code mark")) == 0 and purse(tab) == "19 coins"
 }
 
+const marks = "Mark where a typo still fits"
+
+test "Enter turns the marks switch and runs nothing, but in an amount it runs the order" {
+  tab = open_tab("/?case=4242")
+  tab.press_in(marks, "enter")
+  expect not tab.is_checked(marks) and purse(tab) == "20 coins"
+  open_list(tab)
+  expect tab.count(css("dialog a[href$='case=4242']")) == 0
+  tab.click("Close")
+  tab.press_in(marks, "enter")
+  expect tab.is_checked(marks) and purse(tab) == "20 coins"
+  tab.press_in("cakes", "enter")
+  expect purse(tab) == "19 coins"
+  open_list(tab)
+  expect tab.count(css("dialog a[href$='case=4242']")) == 1
+}
+
 test "the same order isn't charged twice" {
   tab = open_tab("/")
   run_order(tab, 1, 0)
