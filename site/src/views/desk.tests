@@ -70,6 +70,32 @@ test "Enter turns the marks switch and runs nothing, but in an amount it runs th
   expect tab.count(css("dialog a[href$='case=4242']")) == 1
 }
 
+// Everything that Tab stops at, but for the amounts and the buttons that show a price.
+const free_controls =
+  "main :is(a, button, input, select):not([type=number], [tabindex='-1'], :has(.coins))"
+
+test "no key spends a coin on a control that has no price" {
+  set_time_limit(120s)
+  key = each("enter", "shift+enter", "ctrl+enter", "space")
+  tab = open_tab("/?case=3")
+  run_order(tab, 1, 0)
+
+  // This order hasn't been run, so sending the form would cost a coin.
+  tab.type("cakes", "1")
+  var tried = 0
+  tab.focus("How to play")
+  while not tab.is_focused("Give up") {
+    tab.press("tab")
+    if tab.count(css("{free_controls}:focus")) == 0 { continue }
+    tried += 1
+    tab.press(key)
+    expect purse(tab) == "19 coins"
+    if tab.count(css("dialog")) > 0 { tab.press("escape") }
+  }
+
+  expect tried == tab.count(css(free_controls))
+}
+
 test "the same order isn't charged twice" {
   tab = open_tab("/")
   run_order(tab, 1, 0)
