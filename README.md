@@ -96,7 +96,7 @@ Every proof below has two limits:
 - Proved: the baker says that the typo is in another cell only when it is, and nobody is then fined for that cell again.
 - Proved: every wrong accusation that isn't turned away costs exactly 7, including one that gets that verdict. With fewer than 7 coins it empties the purse and loses the case. The only other way to lose is to give up.
 - Proved: a solved first game earns three stars from 15 coins, two from 8, and otherwise one.
-- Only tested: that presses within half a second of the first are charged once, for each thing that has a price, by mouse and by key.
+- Only tested: that presses within half a second of the first are charged once, for each thing that has a price, by mouse and by key. Nor does Enter or Space cost anything on a control that has no price. Enter in an amount runs the order, and on the marks switch it turns the switch.
 
 **Only a case's first game earns stars.** It ends when it's solved, lost or given up, since each of those shows the typo. Every later game is practice, with the same purse, prices and rules. With no case number, the page opens the first case whose first game hasn't ended.
 - Proved: once a case's typo has been shown, no run of moves and Play agains changes its stars.

@@ -70,6 +70,16 @@ test "Enter turns the marks switch and runs nothing, but in an amount it runs th
   expect tab.count(css("dialog a[href$='case=4242']")) == 1
 }
 
+test "a key that's held on the marks switch turns it once" {
+  key = each("enter", "space")
+  tab = open_tab("/?case=3")
+  tab.focus(marks)
+  tab.key_down(key)
+  tab.key_repeat(key)
+  tab.key_up(key)
+  expect not tab.is_checked(marks) and purse(tab) == "20 coins"
+}
+
 // Everything that Tab stops at, but for the amounts and the buttons that show a price.
 const free_controls =
   "main :is(a, button, input, select):not([type=number], [tabindex='-1'], :has(.coins))"
@@ -93,7 +103,7 @@ test "no key spends a coin on a control that has no price" {
     if tab.count(css("dialog")) > 0 { tab.press("escape") }
   }
 
-  expect tried == tab.count(css(free_controls))
+  expect tried == tab.texts(css(free_controls)).size
 }
 
 test "the same order isn't charged twice" {

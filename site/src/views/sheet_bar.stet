@@ -27,9 +27,17 @@ pub view SheetBar(played: Game) {
           role="switch"
           checked={progress.shows_marks}
           on.change={progress.show_marks(checked)}
+          on.keydown={turn_if_enter(event)}
         />
         <span><mark>"Mark"</mark> " where a typo still fits"</span>
       </label>
     }
   </div>
+}
+
+// The switch is in the order's form, which Enter would send. `on.keydown.enter` misses Shift+Enter.
+fn turn_if_enter(event: KeyEvent) {
+  if event.key != "Enter" { return }
+  event.prevent_default()
+  if not event.repeat { progress.show_marks(not progress.shows_marks) }
 }
