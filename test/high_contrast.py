@@ -94,6 +94,20 @@ def check_a_third_cake_lights_icing(tab):
             assert seen == [wanted], f"{scheme} theme, {cakes} cakes: {seen}"
 
 
+def check_every_lamp_looks_as_it_reads(tab):
+    for number, forced_colors, scheme in itertools.product([3, 5, 8], ["none", "active"], ["light", "dark"]):
+        tab.open_case(number, forced_colors, scheme)
+        shapes = set()
+        for limit in ["min", "max"]:
+            tab.type_order(tab.run(f"[...document.querySelectorAll('[type=number]')].map(it => it.{limit})"))
+            for cell, words, seen in tab.lamps():
+                wanted = "dot" if words.endswith(" on") else "ring"
+                assert seen == wanted, f"case {number}, forced {forced_colors}, {scheme}: {cell}'s {words} is {seen}"
+                shapes.add(seen)
+
+        assert shapes == {"dot", "ring"}
+
+
 def main():
     names = [os.environ.get("CHROME"), os.environ.get("CHROME_PATH"), "chromium", "google-chrome"]
     program = next((name for name in names if name and shutil.which(name)), None)
@@ -107,6 +121,7 @@ def main():
         flags = ["--headless", "--no-sandbox", "--remote-debugging-pipe", f"--user-data-dir={profile}"]
         with subprocess.Popen(command + flags, stdin=subprocess.PIPE, stdout=subprocess.PIPE) as chromium:
             tab = Tab(chromium, f"http://127.0.0.1:{server.server_port}/")
+            check_every_lamp_looks_as_it_reads(tab)
             check_a_third_cake_lights_icing(tab)
 
 
