@@ -34,6 +34,7 @@ It's written in Stet, whose pages are experimental, and it has only been tried i
     stet run --watch    # serves it at http://127.0.0.1:8080 (needs Node 22.15 or later)
     stet prove          # proves the claims
     stet test           # runs the tests, a few of them in Chromium
+    stet test --scripts   # also reads the lamps in high contrast (needs Python 3.10 or later)
     stet release        # writes the site to site/dist
     stet run slow/every_case.stet   # draws and solves every numbered case, in about 6 minutes
 
@@ -125,7 +126,7 @@ Every proof below has two limits:
 - There's one exception to the rule. If damage gives a case the number of another saved case, only the one that was saved first is kept, even if that's the damaged one. The notice is shown, but names neither.
 - Only tested: all of this. The tests change each character of each case, put drawn junk in its place, and cut the save short at every length.
 
-The lamps and an ending's count of orders are only tested. Page tests read the figures back, and cover two tabs, a tab that's out of date, damaged saves and a phone's width.
+The lamps and an ending's count of orders are only tested. A lit lamp is a filled dot and an unlit one an empty ring, with high contrast too, which test/high_contrast.py reads from pictures in Chromium's emulation. Page tests read the figures back, and cover two tabs, a tab that's out of date, damaged saves and a phone's width.
 
 ## Where the brief was silent
 

@@ -37,6 +37,11 @@
   box-shadow: 0 0 0 3px color-mix(in oklab, var(--primary-text) 22%, transparent);
 }
 
+/* Forced colors take away any background that isn't one of the theme's own colors. */
+@media (forced-colors: active) {
+  .lamp.on::before { background: CanvasText }
+}
+
 .tag {
   position: absolute;
   top: -0.6rem;
