@@ -234,6 +234,32 @@ test "dismissing a notice doesn't dismiss newer damage that it didn't show" {
   expect notice(tab) == "{lost_play} Cases 2 and 3 have started afresh."
 }
 
+// Runs a trial in case 1 and solves case 2, and then goes back to case 1 with the save damaged.
+fn play_and_damage(sound: Str, damaged: Str) -> BrowserTab {
+  tab = open_tab("/?case=1")
+  run_order(tab, 9, 2)
+  tab.visit("/?case=2")
+  make_press(tab, :solve)
+  text = tab.stored(:local, storage_key) else ""
+  expect text.contains(sound)
+  tab.store(:local, storage_key, text.replace(sound, damaged))
+  tab.visit("/?case=1")
+  expect purse(tab) == "19 coins" and listed_stars(tab, 2) == 0
+  expect tab.texts(css(".notebook td:has(button)")) == ["9 cupcakes, 2 cakes"]
+  tab
+}
+
+test "a case that has lost its opening bracket or brace isn't named after an order before it" {
+  put = each("", "x", " ", "\"", "]")
+  damaged = each(put + `2,{"moves"`, `[2,` + put + `"moves"`)
+  expect notice(play_and_damage(`[2,{"moves"`, damaged)) == lost_play
+}
+
+test "a case with a stray quote after its stars is named" {
+  tab = play_and_damage(`"stars":3`, `"stars":3"`)
+  expect notice(tab) == "{lost_play} Case 2 has started afresh."
+}
+
 fn is_warning(tab: BrowserTab) -> Bool {
   tab.screen().contains("Your changes couldn't be saved on this device.")
 }
