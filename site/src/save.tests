@@ -3,10 +3,13 @@ import ./rules/game { Move }
 // No small slip turns one of these numbers into another.
 const numbers: List<Int> = [1, 22, 333, 4444]
 
+// These digits are in the moves, and nowhere else in the save or the junk that's put in it.
+const move_digits = ascii_set("5678")
+
 const moves: List<Move> = [
-  :try_order([1, 0]),
-  :peek(3),
-  :accuse(7, "MAX(boxes, 4)"),
+  :try_order([5, 6]),
+  :peek(7),
+  :accuse(7, "MAX(boxes, 8)"),
   :find_slip,
   :give_up,
 ]
@@ -29,6 +32,10 @@ fn span_of(number: Int) -> (Size, Size) {
   (start, start + entry.size)
 }
 
+fn names_no_move(found: Progress) -> Bool {
+  (found.lost else []).all(number => "{number}".find_in(move_digits) is none)
+}
+
 fn expect_others_kept(recovered: Recovered, damaged: Int) {
   found = recovered.progress
   for number, kept in sound_save().attempts {
@@ -41,6 +48,7 @@ fn expect_others_kept(recovered: Recovered, damaged: Int) {
   expect (found.lost is not none) == recovered.is_damaged
   expect recovered.is_damaged or found.attempts.size == numbers.size
   expect (found.lost else []).all(number => number == damaged or not numbers.has(number))
+  expect names_no_move(found)
   expect read(json.encode(found)) == Recovered { progress: found, is_damaged: false }
 }
 
@@ -80,14 +88,28 @@ test "whatever takes the place of some of one case's text, the others are kept" 
   expect_others_kept(read("{text[..from]}{put}{text[to..]}"), number)
 }
 
-test "whichever character of a case is dropped or changed, the others are kept" {
+test "whichever character of a case is dropped or changed, no other is lost or named" {
   set_time_limit(120s)
   number = each(numbers)
   (start, end) = span_of(number)
   text = json.encode(sound_save())
   for at in start..end {
-    for put in scraps + [""] {
-      expect_others_kept(read("{text[..at]}{put}{text[at + 1..]}"), number)
+    for put in scraps + ["", "0", "+"] {
+      recovered = read("{text[..at]}{put}{text[at + 1..]}")
+      expect_others_kept(recovered, number)
+      expect (recovered.progress.lost else []).all(named => named == number)
+    }
+  }
+}
+
+test "whatever stretch is cut out of a save, no number from a move is named" {
+  set_time_limit(120s)
+
+  // With its stars garbled too, every case that's found is lost, and so may be named.
+  text = json.encode(sound_save()).replace("stars", each("stars", "stirs"))
+  for from in 0..text.size {
+    for to in from + 1..=text.size {
+      expect names_no_move(read("{text[..from]}{text[to..]}").progress)
     }
   }
 }
