@@ -120,11 +120,12 @@ Every proof below has two limits:
 - Only tested: all of this. The tests make every kind of press after a failed save, and have three tabs take drawn turns while storage fills and empties.
 
 **Damage to one saved case never costs another.** Only a case that can't be read starts afresh, and it then has a first game again. The other cases and the marks switch are kept, even if the save has lost a bracket or been cut short.
-- A notice says that play was lost, and names each case whose number can be read. It stays, through reloads and in every tab, until it's dismissed.
+- A notice says that play was lost. It stays, through reloads and in every tab, until it's dismissed.
+- It names a number only where that still stands as a case's number, and when in doubt names none. It never takes one from within a move. So a case that has lost its opening bracket or brace goes unnamed.
 - Before damaged text is written over, it's copied to `dessert-sheet-typo.unread`, if the browser has room.
 - Damage that leaves a readable save, such as one changed digit, isn't noticed.
 - There's one exception to the rule. If damage gives a case the number of another saved case, only the one that was saved first is kept, even if that's the damaged one. The notice is shown, but names neither.
-- Only tested: all of this. The tests change each character of each case, put drawn junk in its place, and cut the save short at every length.
+- Only tested: all of this. The tests change each character of each case, put drawn junk in its place, cut out every stretch of the save, and cut it short at every length.
 
 The lamps and an ending's count of orders are only tested. A lit lamp is a filled dot and an unlit one an empty ring, with high contrast too, which test/high_contrast.py reads from pictures in Chromium's emulation. Page tests read the figures back, and cover two tabs, a tab that's out of date, damaged saves and a phone's width.
 

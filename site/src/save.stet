@@ -8,7 +8,7 @@ pub data Progress is Json {
   attempts: Map<Int, Attempt> = Map(),
   shows_marks: Bool = true,
   // This is some from when play is lost until the player dismisses the notice. It lists the lost
-  // cases whose numbers could be read.
+  // cases whose numbers were beyond doubt.
   lost: List<Int>? = none,
 }
 
@@ -40,12 +40,16 @@ pub fn read(text: Str) -> Recovered {
   Recovered { progress, is_damaged: false }
 }
 
+// One case's text, such as [2,{"moves":[],"stars":0}]. It has a number only if that still stands
+// where a case's does, since the notice mustn't name a case after some other number.
+data Entry { text: Text, number: CaseNumber? }
+
 // Each case is read by itself, so that damage to one can't cost another.
 fn read_case_by_case(text: Str) -> Recovered {
   outline = decode<Outline>(text, ["attempts", "shows_marks"])
-  var progress = outline?.settings() else find_settings(text), unread = List<Text>()
+  var progress = outline?.settings() else find_settings(text), unread = List<Entry>()
   for entry in outline?.cases() else find_cases(text) {
-    if decode<(Int, Attempt)>(entry, ["moves", "stars"]) is some((number, kept))
+    if decode<(Int, Attempt)>(entry.text, ["moves", "stars"]) is some((number, kept))
         and not progress.attempts.has(number) {
       progress.attempts[number] = kept
     } else {
@@ -57,9 +61,7 @@ fn read_case_by_case(text: Str) -> Recovered {
   if is_damaged {
     var named = Set.of(progress.lost else [])
     for entry in unread {
-      if number_of(entry) is some(number) and not progress.attempts.has(number) {
-        named.add(number)
-      }
+      if entry.number is some(number) and not progress.attempts.has(number) { named.add(number) }
     }
 
     progress.lost = named.keys().sorted()
@@ -68,7 +70,7 @@ fn read_case_by_case(text: Str) -> Recovered {
   Recovered { progress, is_damaged }
 }
 
-// A Progress whose cases are still text, such as [2,{"moves":[],"stars":0}].
+// A Progress whose cases are still text.
 data Outline is Json {
   attempts: List<json.RawJson> = [],
   shows_marks: Bool = true,
@@ -77,7 +79,12 @@ data Outline is Json {
 
 fn Outline.settings(self) -> Progress { Progress { shows_marks: @shows_marks, lost: @lost } }
 
-fn Outline.cases(self) -> List<Text> { @attempts.map(entry => entry.json()) }
+fn Outline.cases(self) -> List<Entry> {
+  @attempts.map(entry => Entry {
+    text: entry.json(),
+    number: json.try_decode<(CaseNumber, json.RawJson)>(entry.text())?.0,
+  })
+}
 
 // An unknown name may be a later version's. But if one that's always written is missing too, it has
 // been garbled, and its default would lose play without a word.
@@ -86,24 +93,31 @@ fn decode<T: Json + Owned>(text: Str, always_written: [Str]) -> T? {
   json.decode_strict<T>(text) catch _ { return none }
 }
 
-fn number_of(entry: Str) -> CaseNumber? {
-  CaseNumber.of(try (try entry.strip_prefix("[")).cut(',').0.trim().to_int())
-}
-
 // The rest is for a save that isn't even JSON, as when it's lost a bracket or been cut short.
 
 // Nothing else that's saved has this in it, since a move is only saved if its formula can be read.
 const case_opening = `{"moves"`
 
-fn find_cases(text: Str) -> List<Text> {
+fn find_cases(text: Str) -> List<Entry> {
   parts = text.split_text(case_opening).list()
-  var found = List<Text>()
+  var found = List<Entry>()
   for at in 1..parts.size {
-    number = parts[at - 1].cut_last('[').1 else continue
-    found.push(first_list("[{number}{case_opening}{parts[at]}"))
+    (before, rest) = parts[at - 1].cut_last('[')
+    inside = rest else continue
+    found.push(Entry {
+      text: first_list("[{inside}{case_opening}{parts[at]}"),
+      number: number_at_bracket(before, inside),
+    })
   }
 
   found
+}
+
+// The last bracket before a case's moves may be an earlier move's, if the case has lost its own. A
+// move's comes after a colon, and a case's has nothing but its number between it and the moves.
+fn number_at_bracket(before: Str, inside: Str) -> CaseNumber? {
+  if before.trim().bytes.last() is not some(',' | '[') { return none }
+  json.try_decode<CaseNumber>(try inside.trim().strip_suffix(","))
 }
 
 fn find_settings(text: Str) -> Progress {

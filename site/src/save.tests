@@ -137,7 +137,7 @@ fn read_beside_case_1(entry: Str) -> Progress {
   found
 }
 
-test "a damaged case is named if its number can be read" {
+test "a damaged case is named if its number still stands as a case's" {
   entry = each(
     `[3,null]`,
     `[3,{"moves":[{"try_order":[1,{}]}],"stars":2}]`,
@@ -151,8 +151,16 @@ test "a damaged case is named if its number can be read" {
 }
 
 test "damage with no number of its own is reported without one" {
-  entry =
-    each("null", `["x",{"moves":[],"stars":2}]`, `[0,7]`, `[1,7]`, `[1,{"moves":[],"stars":0}]`)
+  entry = each(
+    "null",
+    `["x",{"moves":[],"stars":2}]`,
+    `[0,7]`,
+    `[1,7]`,
+    `[1,{"moves":[],"stars":0}]`,
+    `[4,42,{"moves":[],"stars":2}]`,
+    `[0242,{"moves":[],"stars":2}]`,
+    `[3,"try_order":[9,{"moves":[],"stirs":2}]`,
+  )
   found = read_beside_case_1(entry)
   expect found.attempts.keys() == [1] and found.lost == some([])
 }
