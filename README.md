@@ -14,9 +14,7 @@ There are nine cases with stories, on three sheets. Cases 10 to 99,999 are drawn
 
 A drawn case is a *surprise*. The list of cases has each one that you've played under its own sheet, between the stories and "A surprise", smallest number first. It's listed from your first move, however you came to it, and Play again doesn't take it off. Its entry shows its stars, is marked if it's the case on the screen, and opens it as you left it. The list follows the save, whichever tab plays, and looking at it changes nothing.
 
-A surprise whose game is over is named after its faulty cell, as in "4242. Trouble in discount". **While its game is open, it's "4242. Another Complaint",** since the cell is half of the answer, and an open case gives away no more than its figures and results.
-
-*A question for the owner:* should a surprise keep its name during a practice game? For now it doesn't, just as Play again hides the typo and the slip. The name comes back when that game ends.
+A surprise whose game is over is named after its faulty cell, as in "4242. Trouble in discount". **While its game is open, it's "4242. Another Complaint",** since the cell is half of the answer, and an open case gives away no more than its figures and results. That holds for a practice game too, since Play again hides the answer everywhere else. The name comes back when that game ends.
 
 ## Help in choosing an order
 
@@ -41,7 +39,7 @@ It's written in Stet, whose pages are experimental, and it has only been tried i
 ## The rules that it keeps
 
 Every proof below has two limits:
-- It covers the game's rules, and not the page around them. Turning a click or a key into a move, saving the moves, rebuilding a game from them, and all that's drawn are only tested. REVIEWS.md lists the known bugs there.
+- It covers the game's rules, and not the page around them. Turning a click or a key into a move, saving the moves, rebuilding a game from them, and all that's drawn are only tested. REVIEWS.md has what reviewers found there.
 - It says that an answer is right if one is given. It doesn't rule out a panic, which is a stop with an error.
 
 **All quantities are whole numbers, with stated rounding.** A formula can only divide inside ROUNDUP, ROUNDDOWN or ROUND, which takes a half up.
@@ -97,7 +95,8 @@ Every proof below has two limits:
 - Proved: the baker says that the typo is in another cell only when it is, and nobody is then fined for that cell again.
 - Proved: every wrong accusation that isn't turned away costs exactly 7, including one that gets that verdict. With fewer than 7 coins it empties the purse and loses the case. The only other way to lose is to give up.
 - Proved: a solved first game earns three stars from 15 coins, two from 8, and otherwise one.
-- Only tested: that presses within half a second of the first are charged once, for each thing that has a price, by mouse and by key. Nor does Enter or Space cost anything on a control that has no price. Enter in an amount runs the order, and on the marks switch it turns the switch.
+- Only tested: that presses within half a second of the first are charged once, for each thing that has a price, by mouse and by key.
+- Only tested: that Enter in an amount runs the order, and that Enter or Space on any other control with no price costs nothing. On the marks switch, either turns it.
 
 **Only a case's first game earns stars.** It ends when it's solved, lost or given up, since each of those shows the typo. Every later game is practice, with the same purse, prices and rules. With no case number, the page opens the first case whose first game hasn't ended.
 - Proved: once a case's typo has been shown, no run of moves and Play agains changes its stars.
@@ -115,7 +114,7 @@ Every proof below has two limits:
 
 **Each move is saved, or the page says that it wasn't. No tab wipes out what another has already saved.**
 - Each move that isn't saved shows the warning, even if it was dismissed before. It goes when it's dismissed, or once a save works.
-- Once there's room, a tab's next move is saved, along with its play that couldn't be. **If another tab saves in between, that unsaved play is lost,** in every case, and the tab follows the save again.
+- Once there's room, a tab's next move is saved, along with its play that couldn't be. **If another tab saves in between, that unsaved play is lost,** whichever case it was in, and the tab follows the save again.
 - If two tabs save at the same instant, one's move can be lost with no warning.
 - Only tested: all of this. The tests make every kind of press after a failed save, and have three tabs take drawn turns while storage fills and empties.
 

@@ -1,5 +1,7 @@
 # Reviews
 
+The first review's bugs 1 and 2, and all three of the second's, have since been fixed. The first's bug 3 is now a limit that README.md gives, and the owner has settled that a surprise has no cell's name during practice. The other points stand.
+
 ## 2027-01-09, of commit 48b5eee
 
 All of this was seen on the released page in Chromium, with real mouse and key events. Each input starts with nothing saved.
