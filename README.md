@@ -96,7 +96,7 @@ Every proof below has two limits:
 - Proved: every wrong accusation that isn't turned away costs exactly 7, including one that gets that verdict. With fewer than 7 coins it empties the purse and loses the case. The only other way to lose is to give up.
 - Proved: a solved first game earns three stars from 15 coins, two from 8, and otherwise one.
 - Only tested: that presses within half a second of the first are charged once, for each thing that has a price, by mouse and by key.
-- Only tested: that Enter in an amount runs the order, and that Enter or Space on any other control with no price costs nothing. On the marks switch, either turns it.
+- Only tested: that Enter in an amount runs the order, and that Enter or Space costs nothing on the other controls of a case's screen that show no price. On the marks switch, either turns it.
 
 **Only a case's first game earns stars.** It ends when it's solved, lost or given up, since each of those shows the typo. Every later game is practice, with the same purse, prices and rules. With no case number, the page opens the first case whose first game hasn't ended.
 - Proved: once a case's typo has been shown, no run of moves and Play agains changes its stars.
