@@ -185,6 +185,14 @@ test "only the damaged case starts afresh, and a notice names it until it's dism
   expect tab.stored(:local, "{storage_key}.unread") == damaged_in_case_3
 }
 
+test "the notice names several cases in order, and the page opens at the first of them" {
+  save =
+    `{"attempts":[[1,{"moves":[],"stars":3}],[4242,null],[2,null],[30,null]],"shows_marks":true}`
+  tab = open_with_save("/", save)
+  expect tab.texts(css(".eyebrow")) == ["Case 2 · Shop counter"] and listed_stars(tab, 1) == 3
+  expect notice(tab) == "{lost_play} Cases 2, 30 and 4242 have started afresh."
+}
+
 test "a save that's unreadable throughout starts every case afresh, and says so" {
   save = each(`{"attempts":[[1,`, "crumbs", "", "[]")
   tab = open_with_save("/", save)
@@ -299,6 +307,19 @@ test "a dismissed warning comes back, and what couldn't be saved is saved once t
   expect tab.texts(css(".notebook td:has(button)"))
     == ["2 cupcakes, 0 cakes", "1 cupcake, 0 cakes", "9 cupcakes, 2 cakes"]
   expect purse(tab) == "17 coins"
+}
+
+test "the warning follows the player to the next case, until a move there saves both" {
+  tab = open_tab("/?case=3")
+  tab.set_storage_full(true)
+  accuse(tab, "discount", "IF(price > 60, ROUNDDOWN(price / 10), 0)")
+  tab.click("Next case")
+  expect tab.texts(css(".eyebrow")) == ["Case 4 · Party van"] and is_warning(tab)
+  tab.set_storage_full(false)
+  tab.click("Run this order")
+  expect not is_warning(tab)
+  tab.reload()
+  expect listed_stars(tab, 3) == 3 and purse(tab) == "19 coins"
 }
 
 // Leaves a tab in case 2 with play that isn't saved, where this press can be made.

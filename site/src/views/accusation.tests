@@ -1,5 +1,5 @@
 import test_tabs { BrowserTab, css, open_tab }
-import ../helpers { accuse, purse, run_order, status }
+import ../helpers { accuse, peek, purse, run_order, status }
 
 with test_tabs
 
@@ -114,6 +114,20 @@ test "the one peek shows a middle cell for every trial, and counts as a result" 
   expect tab.texts(css(".outcome")) == ["$105", "16 bags", "$102", "$2", "1 bag", "$7, not $5"]
   tab.click("Examine packing")
   expect tab.is_visible(field) and not tab.is_visible("Peek")
+}
+
+test "a cell's dialog gives its address, warns of a guess, and says where the peek went" {
+  tab = open_tab("/?case=2")
+  tab.click("Examine packing")
+  expect tab.texts(css("dialog h2 small")) == ["C3"]
+  tab.type(field, "MAX(boxes, 4)")
+  expect advice_on(tab)
+    == "You have no results yet, so this is a guess. If you're wrong, the fine is 7 coins."
+  tab.click("Close")
+  peek(tab, "price")
+  tab.click("Examine packing")
+  expect tab.texts(css(".peek p"))
+    == ["You've spent your peek on price. Its values are on the sheet and in the notebook."]
 }
 
 test "with an empty purse there are no more trials or peeks, but the case can be solved" {

@@ -152,3 +152,15 @@ test "a solved case looks back too" {
   accuse(tab, "minutes", "batches * 25 + loads * 48")
   expect tab.texts(css(".hindsight")).join("").starts_with("2,304 of 11,544 orders show this typo.")
 }
+
+test "the last story leads on to the surprises, and the last case back to the first" {
+  tab = open_tab("/?case=9")
+  give_up(tab)
+  tab.click("Next case")
+  expect tab.texts(css(".eyebrow")) == ["Case 10 · Party van"]
+  expect tab.texts(css("h1")) == ["Another Complaint"] and purse(tab) == "20 coins"
+  tab.visit("/?case=99999")
+  give_up(tab)
+  tab.click("Next case")
+  expect tab.texts(css(".eyebrow")) == ["Case 1 · Shop counter"]
+}

@@ -191,3 +191,11 @@ test "she can still be asked when nothing can be saved" {
   ask_apprentice(tab)
   expect on_sheet(tab) == "0 and 0" and purse(tab) == "16 coins"
 }
+
+test "the slip can be bought with six coins, but not with five" {
+  tab = open_tab("/?case=2")
+  for cupcakes in 0..=13 { run_order(tab, cupcakes, 8) }
+  expect purse(tab) == "6 coins" and tab.is_enabled("Find the lost slip")
+  run_order(tab, 14, 8)
+  expect tab.is_disabled("Find the lost slip") and tab.is_visible("You haven't enough coins left.")
+}

@@ -1,5 +1,5 @@
 import test_tabs { BrowserTab, css, open_tab }
-import ../helpers { accuse, give_up, peek, purse, run_order, type_order, typos_left }
+import ../helpers { accuse, give_up, peek, purse, run_order, status, type_order, typos_left }
 
 with test_tabs
 
@@ -61,4 +61,39 @@ test "the forecast outlasts the purse, but not the game" {
   expect purse(tab) == "0 coins" and forecast_for(tab, 0, 0) == no_use
   give_up(tab)
   expect forecast(tab) == ""
+}
+
+test "the bar follows a game on the party's sheet, from its first forecast to its ending" {
+  tab = open_tab("/?case=4")
+  expect ["guests", "tiers", "miles"].map(name => tab.value(name)) == ["15", "1", "5"]
+  expect forecast(tab) == "At worst, 257 of 456 typos would be left."
+  tab.click("Run this order")
+  expect status(tab) == "Trial 1 came out right. It ruled out 199 typos, and cleared food."
+  tab.type("miles", "20")
+  expect status(tab) == "You haven't run this order yet."
+  expect forecast(tab) == "At worst, 229 of 257 typos would be left."
+  tab.click("Run this order")
+  expect tab.texts(css(".outcome"))[1] == "$136, not $126"
+  accuse(tab, "fuel", "MIN(detour * 3, 40)")
+  expect tab.texts(css(".result")) == ["Solved, with 18 coins left. The typo was in fuel."]
+  expect tab.texts(css(".hindsight"))
+    == ["1,020 of 5,040 orders show this typo. The lost slip was for 1 guest, 1 tier, 19 miles."]
+}
+
+test "the hotel's sheet opens with a small order, and the bar says what came of it" {
+  tab = open_tab("/?case=7")
+  expect ["eclairs", "pies", "notice", "years"].map(name => tab.value(name)) == ["9", "3", "1", "0"]
+  tab.click("Run this order")
+  expect tab.texts(css(".readout b")) == ["4 bags", "$108"]
+  expect status(tab)
+    == "Trial 1 came out right. It ruled out 253 typos, and cleared price and bill."
+}
+
+test "the bar names the first amount that's out of range" {
+  tab = open_tab("/?case=4")
+  tab.type("guests", "0")
+  tab.type("tiers", "5")
+  expect status(tab) == "For guests, enter a whole number from 1 to 60."
+  tab.type("guests", "15")
+  expect status(tab) == "For tiers, enter a whole number from 1 to 4."
 }
