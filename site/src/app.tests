@@ -1,5 +1,5 @@
 import test_tabs { css, open_tab }
-import ./helpers { accuse, ask_apprentice, give_up, purse, run_order }
+import ./helpers { accuse, ask_apprentice, give_up, purse, run_order, storage_key }
 
 with test_tabs
 
@@ -95,8 +95,7 @@ test "the largest sheet fits a phone and a small laptop, with every cell unlocke
   tab.resize(each(360, 1024), 800)
   tab.type("eclairs", "36")
   tab.click("Run this order")
-  tab.click("Give up")
-  tab.click("Show me")
+  give_up(tab)
   expect not tab.overflows_horizontally(css("html"))
   expect not tab.overflows_horizontally(css(".culprit .readout"))
 }
@@ -124,14 +123,14 @@ test "saved moves that break the rules are skipped" {
   tab = open_tab("/?case=2")
   moves =
     `{"try_order":[99,0]},{"peek":0},{"accuse":[99,"1"]},{"try_order":[1,0]},{"try_order":[1,0]}`
-  tab.store(:local, "dessert-sheet-typo", `{"attempts":[[2,{"moves":[` + moves + `]}]]}`)
+  tab.store(:local, storage_key, `{"attempts":[[2,{"moves":[` + moves + `]}]]}`)
   tab.reload()
   expect purse(tab) == "19 coins" and tab.texts(css(".outcome")) == ["1 bag", "$7, not $5"]
 }
 
 test "the page starts afresh if what's saved can't be read" {
   tab = open_tab("/")
-  tab.store(:local, "dessert-sheet-typo", "crumbs")
+  tab.store(:local, storage_key, "crumbs")
   tab.reload()
   run_order(tab, 1, 0)
   expect purse(tab) == "19 coins"

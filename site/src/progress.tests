@@ -1,35 +1,17 @@
 import json
 import random
 import test_tabs { BrowserTab, css, open_tab }
-import ./helpers { accuse, give_up, listed_stars, open_with_save, purse, run_order }
+import ./helpers {
+  Press, accuse, give_up, listed_stars, make_press, open_with_save, orders, purse, run_order,
+}
 
 with test_tabs
-
-// Everything on the page that saves.
-type Press = run | peek | ask | slip | miss | solve | give_up | marks | play_again
-
-fn make_press(tab: BrowserTab, press: Press) {
-  match press {
-    :run => run_order(tab, 1, 0)
-    :peek => {
-      tab.click("Examine price")
-      tab.click("Peek")
-    }
-    :ask => helpers.ask_apprentice(tab)
-    :slip => tab.click("Find the lost slip")
-    :miss => accuse(tab, "packing", "MAX(boxes, 4)")
-    :solve => accuse(tab, "packing", "MAX(boxes, 5)")
-    :give_up => give_up(tab)
-    :marks => tab.click("Mark where a typo still fits")
-    :play_again => tab.click("Play again")
-  }
-}
 
 test "no press in a tab that's out of date loses a star, or a move of an open game" {
   set_time_limit(120s)
   (press, trials, best) = (each(Press.all), each(1, 20), each(0, 3))
   tab = open_tab("/?case=2")
-  if press == :play_again { make_press(tab, :give_up) }
+  if press == :play_again { give_up(tab) }
 
   moves = List.filled_by(trials, cupcakes => Move.try_order([cupcakes, 8]))
   begun = json.decode<Attempt>(json.fill(`{"moves": ?, "stars": ?}`, moves, best))
@@ -253,7 +235,7 @@ fn play_and_damage(sound: Str, damaged: Str) -> BrowserTab {
   tab.store(:local, storage_key, text.replace(sound, damaged))
   tab.visit("/?case=1")
   expect purse(tab) == "19 coins" and listed_stars(tab, 2) == 0
-  expect tab.texts(css(".notebook td:has(button)")) == ["9 cupcakes, 2 cakes"]
+  expect orders(tab) == ["9 cupcakes, 2 cakes"]
   tab
 }
 
@@ -304,8 +286,7 @@ test "a dismissed warning comes back, and what couldn't be saved is saved once t
   run_order(tab, 2, 0)
   expect not is_warning(tab)
   tab.reload()
-  expect tab.texts(css(".notebook td:has(button)"))
-    == ["2 cupcakes, 0 cakes", "1 cupcake, 0 cakes", "9 cupcakes, 2 cakes"]
+  expect orders(tab) == ["2 cupcakes, 0 cakes", "1 cupcake, 0 cakes", "9 cupcakes, 2 cakes"]
   expect purse(tab) == "17 coins"
 }
 

@@ -104,9 +104,7 @@ test "a cleared cell can't be accused, and a total can't be peeked at" {
 test "the one peek shows a middle cell for every trial, and counts as a result" {
   tab = open_tab("/?case=2")
   run_order(tab, 1, 0)
-  tab.click("Examine price")
-  tab.click("Peek")
-  tab.click("Close")
+  peek(tab, "price")
   expect purse(tab) == "17 coins"
   expect tab.texts(css(".cell:not(.cleared) .heading b")) == ["packing"]
   run_order(tab, 0, 7)

@@ -1,5 +1,8 @@
 import test_tabs { BrowserTab, css, open_tab, wait }
-import ../helpers { accuse, ask_apprentice, open_list, purse, run_order, status }
+import ../helpers {
+  accuse, ask_apprentice, give_up, lead_up_to, open_list, peek, purchases, purse, run_order, status,
+  storage_key, type_guess, type_order,
+}
 
 with test_tabs
 
@@ -114,22 +117,12 @@ test "the same order isn't charged twice" {
   expect purse(tab) == "19 coins"
 }
 
-// Everything that costs coins, and the cell whose dialog it's in.
-table Purchase | button: Str          | price: Int | cell: Str? {
-  trial        | "Run this order"     | 1          | none
-  peek         | "Peek"               | 2          | "price"
-  apprentice   | "Ask the apprentice" | 3          | none
-  slip         | "Find the lost slip" | 6          | none
-  miss         | "Accuse packing"     | 7          | "packing"
-}
-
 test "whatever is bought, presses within half a second of the first are charged once" {
   set_time_limit(120s)
-  (purchase, is_by_key) = (each(Purchase.all), each(false, true))
+  (purchase, is_by_key) = (each(purchases), each(false, true))
   (gap, repeats) = each((5ms, 3), (160ms, 3), (495ms, 1))
   tab = open_tab("/?case=3")
-  if purchase.cell is some(cell) { tab.click("Examine {cell}") }
-  if purchase == :miss { tab.type("What does it really say?", "MAX(boxes, 4)") }
+  lead_up_to(tab, purchase)
   for _ in 0..=repeats {
     if tab.is_visible(purchase.button) and tab.is_enabled(purchase.button) {
       if is_by_key { tab.press_in(purchase.button, "enter") } else { tab.click(purchase.button) }
@@ -173,14 +166,13 @@ test "two tabs play one game, from one purse" {
 
 test "an order that two tabs both send is saved and charged once" {
   (first, second) = (open_tab("/"), open_tab("/"))
-  second.type("cupcakes", "1")
-  second.type("cakes", "0")
+  type_order(second, 1, 0)
   run_order(first, 1, 0)
 
   // This is a press that comes before the second tab has turned its button off.
   second.fire_event(css("#sheet"), "submit")
   expect purse(first) == "19 coins" and purse(second) == "19 coins"
-  saved = first.stored(:local, "dessert-sheet-typo") else ""
+  saved = first.stored(:local, storage_key) else ""
   expect saved.contains(`"moves":[{"try_order":[1,0]}]`)
 }
 
@@ -212,17 +204,13 @@ fn sightings(number: Int, first_move: fn(BrowserTab)) -> List<Text> {
   }
 
   // This is what the batter really says in case 516.
-  tab.click("Examine batter")
-  tab.type("What does it really say?", "cupcakes * 20 + cakes * 157")
+  type_guess(tab, "batter", "cupcakes * 20 + cakes * 157")
   seen.push(everything_on(tab, number))
   tab.click("Close")
-  tab.click("Examine price")
-  tab.click("Peek")
-  tab.click("Close")
+  peek(tab, "price")
   run_order(tab, 0, 3)
   seen.push(everything_on(tab, number))
-  tab.click("Give up")
-  tab.click("Show me")
+  give_up(tab)
   seen + [everything_on(tab, number)]
 }
 

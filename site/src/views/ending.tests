@@ -1,5 +1,5 @@
 import test_tabs { css, open_tab }
-import ../helpers { accuse, give_up, purse, run_order }
+import ../helpers { accuse, give_up, purse, run_order, storage_key }
 import ../rules/game { Outcome }
 
 with test_tabs
@@ -49,8 +49,7 @@ test "giving up asks first, and playing again starts afresh" {
   tab.click("Give up")
   tab.click("Keep looking")
   expect tab.count(css(".result")) == 0
-  tab.click("Give up")
-  tab.click("Show me")
+  give_up(tab)
   expect tab.texts(css(".result")) == ["You gave up. The typo was in packing."]
   tab.click("Play again")
   expect purse(tab) == "20 coins" and tab.texts(css(".readout b")) == ["?", "?"]
@@ -94,7 +93,7 @@ test "playing again in a tab that's out of date keeps the game that another tab 
 
   // A tab that's frozen doesn't hear of what the others save.
   begun = `{"attempts":[[2,{"moves":[{"try_order":[1,0]}],"stars":3}]]}`
-  tab.store(:local, "dessert-sheet-typo", begun, is_heard: false)
+  tab.store(:local, storage_key, begun, is_heard: false)
   tab.click("Play again")
   expect purse(tab) == "19 coins" and tab.texts(css(".outcome")) == ["1 bag", "$7, not $5"]
 }

@@ -1,4 +1,5 @@
 import test_tabs { BrowserTab, css, open_tab }
+import ../helpers { give_up }
 import ../rules/casebook
 
 with test_tabs
@@ -6,8 +7,7 @@ with test_tabs
 fn unlocked_at_the_slip(number: Int) -> BrowserTab {
   tab = open_tab("/?case={number}")
   tab.click("Find the lost slip")
-  tab.click("Give up")
-  tab.click("Show me")
+  give_up(tab)
   tab
 }
 

@@ -1,6 +1,6 @@
 import test_tabs { BrowserTab, becomes_true, css, open_tab, wait }
 import ../helpers {
-  accuse, ask_apprentice, give_up, peek, purse, run_order, status, storage_key, typos_left,
+  accuse, ask_apprentice, give_up, orders, peek, purse, run_order, status, storage_key, typos_left,
 }
 
 with test_tabs
@@ -9,9 +9,6 @@ const ask = "Ask the apprentice"
 const time_to_accuse = "No more trials are needed. It's time to accuse."
 
 fn note(tab: BrowserTab) -> Text { tab.texts(css(".apprentice p")).join("") }
-
-// The notebook's orders, newest first.
-fn orders(tab: BrowserTab) -> List<Text> { tab.texts(css(".notebook td:has(button)")) }
 
 fn on_sheet(tab: BrowserTab) -> Text { "{tab.value("cupcakes")} and {tab.value("cakes")}" }
 

@@ -1,6 +1,7 @@
 import test_tabs { BrowserTab, css, open_tab, wait }
 import ../helpers {
-  accuse, give_up, listed_stars, open_list, open_with_save, purse, run_order, storage_key,
+  accuse, give_up, listed_stars, make_press, open_list, open_with_save, purchases, purse, run_order,
+  storage_key,
 }
 
 with test_tabs
@@ -10,10 +11,6 @@ const discount_in_4242 = "IF(price >= 60, ROUNDDOWN(price / 17), 0)"
 // The entries that follow a sheet's three stories, in the open list.
 fn listed(tab: BrowserTab, counter: Counter) -> List<Text> {
   tab.texts(css("dialog section:nth-of-type({Int(counter) + 1}) a"))[3..]
-}
-
-fn stars_of(tab: BrowserTab, number: Int) -> Int {
-  tab.count(css("dialog a[href$='case={number}'] .earned"))
 }
 
 fn go_to(tab: BrowserTab, entry: Str) {
@@ -46,17 +43,8 @@ test "a move that's refused doesn't list a surprise" {
 test "a surprise is listed from its first move, between its sheet's stories and its button" {
   set_time_limit(120s)
   tab = open_tab("/?case=4242")
-  match each("run", "peek", "ask", "slip", "miss") {
-    "run" => run_order(tab, 1, 0)
-    "peek" => helpers.peek(tab, "price")
-    "ask" => helpers.ask_apprentice(tab)
-    "slip" => tab.click("Find the lost slip")
-    else => {
-      accuse(tab, "packing", "MAX(boxes, 4)")
-      tab.click("Close")
-    }
-  }
-
+  make_press(tab, each(purchases))
+  if tab.is_visible("Close") { tab.click("Close") }
   open_list(tab)
   expect tab.texts(css("dialog section:first-of-type :is(a, button)")) == [
     "1. A Desert's Worth",
@@ -102,7 +90,7 @@ test "a solved surprise is named after its faulty cell, in the list alone" {
   tab = open_tab("/?case=4242")
   accuse(tab, "discount", discount_in_4242)
   open_list(tab)
-  expect listed(tab, :shop) == ["4242. Trouble in discount"] and stars_of(tab, 4242) == 3
+  expect listed(tab, :shop) == ["4242. Trouble in discount"] and listed_stars(tab, 4242) == 3
   expect tab.texts(css("a[aria-current]")) == ["4242. Trouble in discount"]
   tab.click("Close")
   go_to(tab, "1. A Desert's Worth")
@@ -122,7 +110,7 @@ test "each surprise is under its own sheet, with its own name and stars" {
   open_list(tab)
   expect listed(tab, :shop) == ["1002. Trouble in batter", "99999. Trouble in packing"]
   expect listed(tab, :party) == ["4243. Trouble in discount"] and listed(tab, :hotel).is_empty()
-  expect [1002, 99999, 4243].map(number => stars_of(tab, number)) == [2, 0, 0]
+  expect [1002, 99999, 4243].map(number => listed_stars(tab, number)) == [2, 0, 0]
 }
 
 test "a lost surprise is named after its faulty cell, and not the one that was accused" {
@@ -130,7 +118,7 @@ test "a lost surprise is named after its faulty cell, and not the one that was a
   for cupcakes in 0..=13 { run_order(tab, cupcakes, 8) }
   accuse(tab, "packing", "MAX(boxes, 5)")
   open_list(tab)
-  expect listed(tab, :shop) == ["12. Trouble in icing"] and stars_of(tab, 12) == 0
+  expect listed(tab, :shop) == ["12. Trouble in icing"] and listed_stars(tab, 12) == 0
 }
 
 test "a surprise that's played again is listed once, and has no name while that game is open" {
@@ -146,7 +134,7 @@ test "a surprise that's played again is listed once, and has no name while that 
   tab.click("Close")
   accuse(tab, "rush", "IF(notice < 2, MIN(ROUND(price / 5), 10), 0)")
   open_list(tab)
-  expect listed(tab, :hotel) == ["4244. Trouble in rush"] and stars_of(tab, 4244) == 0
+  expect listed(tab, :hotel) == ["4244. Trouble in rush"] and listed_stars(tab, 4244) == 0
 }
 
 test "an old save's surprises are listed, and looking at them saves nothing" {
@@ -154,8 +142,8 @@ test "an old save's surprises are listed, and looking at them saves nothing" {
   tab = open_with_save("/", save)
   before = tab.screen()
   open_list(tab)
-  expect listed(tab, :shop) == ["303. Trouble in boxes"] and stars_of(tab, 303) == 0
-  expect listed(tab, :party) == ["10. Trouble in delivery"] and stars_of(tab, 10) == 2
+  expect listed(tab, :shop) == ["303. Trouble in boxes"] and listed_stars(tab, 303) == 0
+  expect listed(tab, :party) == ["10. Trouble in delivery"] and listed_stars(tab, 10) == 2
   tab.click("Close")
   expect tab.screen() == before
   expect tab.stored(:local, storage_key) == save and tab.stored_keys(:local) == [storage_key]
