@@ -1,5 +1,9 @@
 import test_tabs { css, open_tab }
-import ./helpers { accuse, ask_apprentice, give_up, purse, run_order, storage_key }
+import ./helpers {
+  accuse, ask_apprentice, give_up, open_with_save, purse, run_order, save_of, saved_case,
+  storage_key,
+}
+import ./rules/game { Move }
 
 with test_tabs
 
@@ -120,11 +124,14 @@ test "the help, the forecast, the apprentice's trial and the slip's order fit a 
 }
 
 test "saved moves that break the rules are skipped" {
-  tab = open_tab("/?case=2")
-  moves =
-    `{"try_order":[99,0]},{"peek":0},{"accuse":[99,"1"]},{"try_order":[1,0]},{"try_order":[1,0]}`
-  tab.store(:local, storage_key, `{"attempts":[[2,{"moves":[` + moves + `]}]]}`)
-  tab.reload()
+  moves: List<Move> = [
+    :try_order([99, 0]),
+    :peek(0),
+    :accuse(99, "1"),
+    :try_order([1, 0]),
+    :try_order([1, 0]),
+  ]
+  tab = open_with_save("/?case=2", save_of([saved_case(2, moves: moves)]))
   expect purse(tab) == "19 coins" and tab.texts(css(".outcome")) == ["1 bag", "$7, not $5"]
 }
 

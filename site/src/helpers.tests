@@ -1,5 +1,7 @@
 // The steps and questions that the page tests share.
+import json
 import test_tabs { BrowserTab, css, open_blank_tab, wait }
+import ./rules/game { Move }
 
 pub const storage_key = "dessert-sheet-typo"
 
@@ -98,9 +100,24 @@ pub fn listed_stars(tab: BrowserTab, number: Int) -> Int {
   stars
 }
 
+// One case of a save. It has no stage, so it's also what an old save holds.
+pub fn saved_case(number: Int, moves: List<Move> = [], stars: Int = 0) -> Text {
+  json.fill(`[?, {"moves": ?, "stars": ?}]`, number, moves, stars)
+}
+
+// The cases are text, so that a damaged one can be put among them.
+pub fn save_of(cases: [Text], shows_marks: Bool = true) -> Text {
+  "\{\"attempts\":[{cases.join(",")}],\"shows_marks\":{shows_marks}}"
+}
+
 pub fn open_with_save(address: Str, save: Str) -> BrowserTab {
   tab = open_blank_tab()
   tab.store(:local, storage_key, save)
   tab.visit(address)
   tab
+}
+
+// Saves as another tab would. A tab that's frozen doesn't hear of that, and so is out of date.
+pub fn store_unheard(tab: BrowserTab, save: Str) {
+  tab.store(:local, storage_key, save, is_heard: false)
 }

@@ -3,6 +3,7 @@ import random
 import test_tabs { BrowserTab, css, open_tab }
 import ./helpers {
   Press, accuse, give_up, listed_stars, make_press, open_with_save, orders, purse, run_order,
+  save_of, saved_case, store_unheard,
 }
 
 with test_tabs
@@ -14,13 +15,12 @@ test "no press in a tab that's out of date loses a star, or a move of an open ga
   if press == :play_again { give_up(tab) }
 
   moves = List.filled_by(trials, cupcakes => Move.try_order([cupcakes, 8]))
-  begun = json.decode<Attempt>(json.fill(`{"moves": ?, "stars": ?}`, moves, best))
-  newer = Progress { attempts: Map.of([1, 2], number => (number, begun)) }
-  tab.store(:local, storage_key, json.encode(newer), is_heard: false)
+  newer = save_of([1, 2].map(number => saved_case(number, moves: moves, stars: best)))
+  store_unheard(tab, newer)
   make_press(tab, press)
 
   kept = json.decode<Progress>(tab.stored(:local, storage_key) else "").attempts
-  expect kept.get(1) == newer.attempts.get(1)
+  expect kept.get(1) == json.decode<Progress>(newer).attempts.get(1)
   expect kept.get(2) is some(played) and played.stars >= best and played.moves.starts_with(moves)
 }
 
@@ -70,11 +70,9 @@ test "with no case number, the page passes over a case that was given up" {
 }
 
 test "in an old save, an open game is practice if its case has stars" {
-  trial = `{"moves":[{"try_order":[1,0]}],`
-  tab = open_with_save(
-    "/?case=2",
-    `{"attempts":[[2,` + trial + `"stars":1}],[1,` + trial + `"stars":0}]]}`,
-  )
+  moves: List<Move> = [:try_order([1, 0])]
+  save = save_of([saved_case(2, moves: moves, stars: 1), saved_case(1, moves: moves)])
+  tab = open_with_save("/?case=2", save)
   expect purse(tab) == "19 coins" and is_called_practice(tab)
   make_press(tab, :solve)
   expect listed_stars(tab, 2) == 1 and tab.count(css(".hero .stars")) == 0
@@ -90,7 +88,7 @@ test "in an old save, a first game that was given up or lost has ended" {
   miss = Move.accuse(3, "cupcakes * 2 + cakes * 16")
   spent = List.filled_by(14, cupcakes => Move.try_order([cupcakes, 0]))
   moves: List<Move> = if each(true, false) { [:give_up] } else { spent + [miss] }
-  tab = open_with_save("/", `{"attempts":[[1,{"moves":` + json.encode(moves) + `,"stars":0}]]}`)
+  tab = open_with_save("/", save_of([saved_case(1, moves: moves)]))
   expect tab.texts(css("h1")) == ["Pocket Money"]
   tab.visit("/?case=1")
   expect not is_called_practice(tab)
@@ -102,27 +100,22 @@ test "in an old save, a first game that was given up or lost has ended" {
 
 test "in an old save, an ending with fewer stars than its case has was practice" {
   stars = each(2, 3)
-  moves = `["find_slip",{"accuse":[7,"MAX(boxes, 5)"]}]`
-  tab = open_with_save(
-    "/?case=2",
-    `{"attempts":[[2,{"moves":` + moves + `,"stars":` + "{stars}" + `}]]}`,
-  )
+  moves: List<Move> = [:find_slip, :accuse(7, "MAX(boxes, 5)")]
+  tab = open_with_save("/?case=2", save_of([saved_case(2, moves: moves, stars: stars)]))
   expect is_called_practice(tab) == (stars == 3) and listed_stars(tab, 2) == stars
   expect tab.count(css(".result .earned")) == if stars == 3 { 0 } else { 2 }
 }
 
 test "once one tab has shown the typo, no press in a tab that missed that changes the stars" {
   set_time_limit(120s)
-  (ending, stars) = each((Move.give_up, 0), (Move.accuse(7, "MAX(boxes, 5)"), 2))
-  hidden = Case(2).hidden
-  var seen = Attempt()
-  seen.play(hidden, :find_slip)
-  seen.play(hidden, ending)
-  if each(false, true) { seen.restart(hidden) }
+  (ending, stars) = each((Press.give_up, 0), (Press.solve, 2))
+  other = open_tab("/?case=2", browser: "other")
+  make_press(other, :slip)
+  make_press(other, ending)
+  if each(false, true) { make_press(other, :play_again) }
 
   stale = open_tab("/?case=2")
-  newer = Progress { attempts: Map.of([2], number => (number, seen)) }
-  stale.store(:local, storage_key, json.encode(newer), is_heard: false)
+  store_unheard(stale, other.stored(:local, storage_key) else panic("nothing was saved"))
   make_press(stale, each(Press.all.filter(press => press != :play_again)))
   if stale.is_visible("Close") { stale.click("Close") }
   if stale.is_visible("Play again") { make_press(stale, :play_again) }
@@ -140,7 +133,13 @@ test "a game that's restarted in one tab is practice in the other" {
   expect listed_stars(first, 2) == 0 and first.count(css(".hero .stars")) == 0
 }
 
-const damaged_in_case_3 = `{"attempts":[[1,{"moves":[],"stars":3}],[2,{"moves":[{"try_order":[1,0]}],"stars":0}],[3,{"moves":[{"juggle":1}],"stars":2}]],"shows_marks":false}`
+// Case 1 has three stars, case 2 has one trial, and the marks are off.
+fn save_around(case_3: Text) -> Text {
+  cases = [saved_case(1, stars: 3), saved_case(2, moves: [:try_order([1, 0])]), case_3]
+  save_of(cases, shows_marks: false)
+}
+
+const damaged_in_case_3 = save_around(`[3,{"moves":[{"juggle":1}],"stars":2}]`)
 
 const lost_play = "Some saved play was lost, since it couldn't be read."
 
@@ -187,7 +186,7 @@ test "a save that's unreadable throughout starts every case afresh, and says so"
 
 test "with nothing saved, or a sound save, there's no notice" {
   expect notice(open_tab("/", browser: "new")) == ""
-  tab = open_with_save("/", damaged_in_case_3.replace(`{"juggle":1}`, `"give_up"`))
+  tab = open_with_save("/", save_around(saved_case(3, moves: [:give_up], stars: 2)))
   run_order(tab, 2, 0)
   expect notice(tab) == "" and tab.stored_keys(:local) == [storage_key]
 }
@@ -209,7 +208,7 @@ test "a tab that missed the damage keeps the other cases and the old text, whate
   press = each(Press.all)
   tab = open_tab("/?case=2")
   if press == :play_again { give_up(tab) }
-  tab.store(:local, storage_key, damaged_in_case_3, is_heard: false)
+  store_unheard(tab, damaged_in_case_3)
   make_press(tab, press)
   tab.reload()
   expect listed_stars(tab, 1) == 3 and notice(tab) == "{lost_play} Case 3 has started afresh."
@@ -218,8 +217,7 @@ test "a tab that missed the damage keeps the other cases and the old text, whate
 
 test "dismissing a notice doesn't dismiss newer damage that it didn't show" {
   tab = open_with_save("/", damaged_in_case_3)
-  worse = damaged_in_case_3.replace("try_order", "fry_order")
-  tab.store(:local, storage_key, worse, is_heard: false)
+  store_unheard(tab, damaged_in_case_3.replace("try_order", "fry_order"))
   tab.click("Dismiss")
   expect notice(tab) == "{lost_play} Cases 2 and 3 have started afresh."
 }
@@ -333,10 +331,10 @@ test "after a failed save, every press is made on a save that the tab hadn't hea
   (tab, control) = (unsaved_before(press), open_tab("/?case=2", browser: "never full"))
   if press == :play_again { give_up(control) }
   tab.set_storage_full(false)
-  moves = if press == :play_again { `"give_up"` } else { `{"try_order":[0,8]}` }
-  newer = `{"attempts":[[1,{"moves":[],"stars":3}],[2,{"moves":[` + moves + `],"stars":0}]]}`
+  move: Move = if press == :play_again { :give_up } else { :try_order([0, 8]) }
+  newer = save_of([saved_case(1, stars: 3), saved_case(2, moves: [move])])
   for it in [tab, control] {
-    it.store(:local, storage_key, newer, is_heard: false)
+    store_unheard(it, newer)
     make_press(it, press)
   }
 
@@ -406,7 +404,7 @@ test "however tabs take turns and storage fills, each move is saved or warned of
 }
 
 test "after a failed save, a tab follows a save that's cleared or damaged, and saves again" {
-  tab = open_with_save("/?case=3", `{"attempts":[[4,{"moves":[],"stars":3}]]}`)
+  tab = open_with_save("/?case=3", save_of([saved_case(4, stars: 3)]))
   fail_to_save(tab)
   text: Str? = each(none, some(damaged_in_case_3))
   tab.store(:local, storage_key, text)

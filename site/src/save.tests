@@ -1,3 +1,4 @@
+import ./helpers { save_of, saved_case }
 import ./rules/game { Move }
 
 // No small slip turns one of these numbers into another.
@@ -16,12 +17,11 @@ const moves: List<Move> = [
 
 // Each case has other moves and stars, so that none can pass for another.
 fn sound_save() -> Progress {
-  attempts = Map.of([0, 1, 2, 3], at => {
-    text = json.fill(`{"moves": ?, "stars": ?}`, moves[..at * 5 / 3], 3 - at)
-    (numbers[at], json.try_decode<Attempt>(text) else panic("no attempt"))
-  })
-
-  Progress { attempts, shows_marks: false }
+  cases = List.filled_by(
+    numbers.size,
+    at => saved_case(numbers[at], moves: moves[..at * 5 / 3], stars: 3 - at),
+  )
+  json.try_decode<Progress>(save_of(cases, shows_marks: false)) else panic("no save")
 }
 
 // Where one case's text starts and ends in the save's.
@@ -129,10 +129,28 @@ test "a save that the page wrote is read back as it was" (saved: Progress) {
   expect read(json.encode(saved)) == Recovered { progress: saved, is_damaged: false }
 }
 
-const three_stars = `[1,{"moves":[],"stars":3}]`
+// The other tests build their saves from moves, so this one holds the spelling that browsers have.
+test "a save is spelled as it always was, and may leave out its stars and its marks switch" {
+  all_moves = moves + [Move.ask_apprentice([5, 8])]
+  written = `{"attempts":[[2,{"moves":[{"try_order":[5,6]},{"peek":7},{"accuse":[7,"MAX(boxes, 8)"]},"find_slip","give_up",{"ask_apprentice":[5,8]}],"stars":0}]],"shows_marks":true}`
+  expect save_of([saved_case(2, moves: all_moves)]) == written
+
+  var text: Text = written
+  for field in [`,"stars":0`, `,"shows_marks":true`] {
+    if each(false, true) { text = text.replace(field, "") }
+  }
+
+  found = read(text)
+  expect not found.is_damaged and found.progress.shows_marks and found.progress.lost is none
+  expect found.progress.attempts.get(2) is some(kept)
+    and kept.moves == all_moves
+    and kept.stars == 0
+}
+
+const three_stars = saved_case(1, stars: 3)
 
 fn read_beside_case_1(entry: Str) -> Progress {
-  found = read(`{"attempts":[` + three_stars + ",{entry}" + `],"shows_marks":false}`).progress
+  found = read(save_of([three_stars, entry], shows_marks: false)).progress
   expect found.attempts.get(1)?.stars == 3 and not found.shows_marks
   found
 }

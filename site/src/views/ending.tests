@@ -1,5 +1,5 @@
 import test_tabs { css, open_tab }
-import ../helpers { accuse, give_up, purse, run_order, storage_key }
+import ../helpers { accuse, give_up, purse, run_order, save_of, saved_case, store_unheard }
 import ../rules/game { Outcome }
 
 with test_tabs
@@ -90,10 +90,7 @@ test "a case that's solved in another tab closes the dialog in this one" {
 test "playing again in a tab that's out of date keeps the game that another tab has begun" {
   tab = open_tab("/?case=2")
   accuse(tab, "packing", "MAX(boxes, 5)")
-
-  // A tab that's frozen doesn't hear of what the others save.
-  begun = `{"attempts":[[2,{"moves":[{"try_order":[1,0]}],"stars":3}]]}`
-  tab.store(:local, storage_key, begun, is_heard: false)
+  store_unheard(tab, save_of([saved_case(2, moves: [:try_order([1, 0])], stars: 3)]))
   tab.click("Play again")
   expect purse(tab) == "19 coins" and tab.texts(css(".outcome")) == ["1 bag", "$7, not $5"]
 }

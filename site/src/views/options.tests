@@ -1,6 +1,7 @@
 import test_tabs { BrowserTab, becomes_true, css, open_tab, wait }
 import ../helpers {
-  accuse, ask_apprentice, give_up, orders, peek, purse, run_order, status, storage_key, typos_left,
+  accuse, ask_apprentice, give_up, orders, peek, purse, run_order, save_of, saved_case, status,
+  store_unheard, typos_left,
 }
 
 with test_tabs
@@ -127,26 +128,28 @@ test "after a peek at minutes, one order of hers leaves case 8 one typo" {
 }
 
 // Presses her button in case 2, just before or just after another tab saves these moves unheard.
-fn ask_while_out_of_date(moves: Str) -> BrowserTab {
+fn ask_while_out_of_date(moves: List<Move>) -> BrowserTab {
   tab = open_tab("/?case=2")
   is_pressed_first = each(false, true)
   if is_pressed_first { tab.click(ask) }
-  save = `{"attempts":[[2,{"moves":[` + moves + `],"stars":0}]]}`
-  tab.store(:local, storage_key, save, is_heard: false)
+  store_unheard(tab, save_of([saved_case(2, moves: moves)]))
   if not is_pressed_first { tab.click(ask) }
   wait(3s)
   tab
 }
 
 test "she works from the newest saved game" {
-  tab = ask_while_out_of_date(`{"try_order":[1,0]}`)
+  tab = ask_while_out_of_date([:try_order([1, 0])])
   expect orders(tab) == ["0 cupcakes, 0 cakes by the apprentice", "1 cupcake, 0 cakes"]
   expect on_sheet(tab) == "0 and 0" and purse(tab) == "16 coins"
 }
 
 test "she takes nothing if the newest saved game is over, or needs no more trials" {
-  (moves, coins) = each((`"give_up"`, 20), (`{"try_order":[1,0]},{"try_order":[2,0]}`, 18))
-  expect purse(ask_while_out_of_date(moves)) == "{coins} coins"
+  if each(true, false) {
+    expect purse(ask_while_out_of_date([:give_up])) == "20 coins"
+  } else {
+    expect purse(ask_while_out_of_date([:try_order([1, 0]), :try_order([2, 0])])) == "18 coins"
+  }
 }
 
 test "two tabs that ask at once get one order each, the second from the first's result" {

@@ -1,8 +1,9 @@
 import test_tabs { BrowserTab, css, open_tab, wait }
 import ../helpers {
   accuse, give_up, listed_stars, make_press, open_list, open_with_save, purchases, purse, run_order,
-  storage_key,
+  save_of, saved_case, storage_key,
 }
+import ../rules/game { Move }
 
 with test_tabs
 
@@ -78,8 +79,8 @@ test "Play again leaves a surprise listed, with its stars" {
 
 test "surprises are sorted by number, and a saved number that's no case is passed over" {
   // In an old save, this is all that was left of a case after giving up and Play again.
-  cases = [99999, 1002, 0, 12, 100000, 9, 10, -3].map(number => "[{number},\{\"moves\":[]}]")
-  tab = open_with_save("/", `{"attempts":[` + cases.join(",") + "]}")
+  cases = [99999, 1002, 0, 12, 100000, 9, 10, -3].map(number => saved_case(number))
+  tab = open_with_save("/", save_of(cases))
   open_list(tab)
   expect listed(tab, :shop)
     == ["12. Another Complaint", "1002. Another Complaint", "99999. Another Complaint"]
@@ -138,7 +139,7 @@ test "a surprise that's played again is listed once, and has no name while that 
 }
 
 test "an old save's surprises are listed, and looking at them saves nothing" {
-  save = `{"attempts":[[303,{"moves":["give_up"],"stars":0}],[10,{"moves":["give_up"],"stars":2}]],"shows_marks":true}`
+  save = save_of([saved_case(303, moves: [:give_up]), saved_case(10, moves: [:give_up], stars: 2)])
   tab = open_with_save("/", save)
   before = tab.screen()
   open_list(tab)
@@ -168,23 +169,22 @@ test "an open list follows what another tab plays" {
 }
 
 test "a name follows a game that ends or starts again while it's being looked up" {
-  (before, after, name) = each(
-    (`"find_slip"`, `"find_slip","give_up"`, "Trouble in boxes"),
-    (`"give_up"`, "", "Another Complaint"),
+  (before, after, name): (List<Move>, List<Move>, Text) = each(
+    ([:find_slip], [:find_slip, :give_up], "Trouble in boxes"),
+    ([:give_up], [], "Another Complaint"),
   )
-  save = `{"attempts":[[303,{"moves":[MOVES]}]]}`
-  tab = open_with_save("/", save.replace("MOVES", before))
+  tab = open_with_save("/", save_of([saved_case(303, moves: before)]))
   tab.click("Cases")
   expect listed(tab, :shop) == ["303. …"]
-  tab.store(:local, storage_key, save.replace("MOVES", after))
+  tab.store(:local, storage_key, save_of([saved_case(303, moves: after)]))
   wait(2s)
   expect listed(tab, :shop) == ["303. {name}"]
 }
 
 test "sixty surprises fit a phone, where the last can be reached and the list closed from there" {
   set_time_limit(120s)
-  cases = List.filled_by(60, at => `[NUMBER,{"moves":["give_up"]}]`.replace("NUMBER", "{300 + at}"))
-  tab = open_with_save("/", `{"attempts":[` + cases.join(",") + "]}")
+  cases = List.filled_by(60, at => saved_case(300 + at, moves: [:give_up]))
+  tab = open_with_save("/", save_of(cases))
   tab.resize(each(320, 390), 640)
   open_list(tab)
   expect Counter.all.all(counter => listed(tab, counter).count(it => it.contains("Trouble")) == 20)
