@@ -1,17 +1,13 @@
 import ./bakery { Counter, shop }
 import ./casebook
+import ./helpers { shop_with }
 
 const icing = 5
 const packing = 7
 const bill = 9
 const truth = "MAX(boxes, 5)"
 
-fn planted_packing() -> Frozen<Puzzle> {
-  typo = typos.find(shop, "packing", truth) else panic("no typo")
-  Frozen.of(puzzle.plant(shop, typo) else panic("no puzzle"))
-}
-
-fn after(moves: [Move]) -> Game { replay(planted_packing(), moves) }
+fn after(moves: [Move]) -> Game { replay(shop_with("packing", truth), moves) }
 
 fn trials_of_cupcakes(count: Size) -> List<Move> {
   List.filled_by(count, cupcakes => Move.try_order([cupcakes, 8]))
@@ -50,8 +46,7 @@ test "the slip is refused once a trial gives both of the complaint's figures, an
   // it and the second has none.
   (name, text) =
     each(("batter", "cupcakes * 20 + cakes * 157"), ("icing", "IF(cakes >= 3, cakes * 400, 300)"))
-  typo = typos.find(shop, name, text) else panic("no typo")
-  hidden = Frozen.of(puzzle.plant(shop, typo) else panic("no puzzle"))
+  hidden = shop_with(name, text)
   expect replay(hidden, [:try_order([0, 1])]).refusal(:find_slip) == :already_reproduced
 
   // Nine cupcakes come to two bags, as they should.

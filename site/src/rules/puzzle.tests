@@ -1,8 +1,5 @@
 import ./bakery
-
-fn plant_in(plan: Sheet, name: Str, text: Str) -> Puzzle? {
-  plant(plan, typos.find(plan, name, text) else panic("that typo isn't allowed"))
-}
+import ./helpers { plant_in }
 
 test "the complaint is the order that comes out furthest from right" {
   found = plant_in(bakery.shop, "icing", "IF(cakes >= 3, cakes * 4000, 100)")

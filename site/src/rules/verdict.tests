@@ -1,12 +1,10 @@
 import ./bakery { shop }
-import ./typos
+import ./helpers { shop_with }
 
 // The discount should start at $60, but starts at $61.
 fn verdict_on(name: Str, text: Str) -> Verdict {
-  typo =
-    typos.find(shop, "discount", "IF(price > 60, ROUNDDOWN(price / 10), 0)") else panic("no typo")
-  hidden = puzzle.plant(shop, typo) else panic("no puzzle")
-  judge(hidden, shop.read_change(shop.find(name) else panic("no cell"), text))
+  hidden = shop_with("discount", "IF(price > 60, ROUNDDOWN(price / 10), 0)")
+  judge(hidden.value, shop.read_change(shop.find(name) else panic("no cell"), text))
 }
 
 test "any spelling that no order could tell from the real one is right" {
