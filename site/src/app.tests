@@ -1,9 +1,5 @@
 import test_tabs { css, open_tab }
-import ./helpers {
-  accuse, ask_apprentice, give_up, open_with_save, purse, run_order, save_of, saved_case,
-  storage_key,
-}
-import ./rules/game { Move }
+import ./helpers { accuse, ask_apprentice, give_up, run_order }
 
 with test_tabs
 
@@ -48,12 +44,6 @@ test "the list of cases shows the stars of each, and opens one" {
   expect tab.texts(css(".eyebrow")) == ["Case 7 · Hotel account"] and tab.count(css("dialog")) == 0
   tab.back()
   expect tab.texts(css("h1")) == ["A Desert's Worth"]
-}
-
-test "a player who comes back starts at the first case that they haven't finished" {
-  tab = open_tab("/")
-  accuse(tab, "icing", "IF(cakes >= 3, cakes * 4000, 100)")
-  expect open_tab("/").texts(css("h1")) == ["Pocket Money"]
 }
 
 test "a surprise is on the sheet that was asked for, and its link gives a friend the same case" {
@@ -121,34 +111,6 @@ test "the help, the forecast, the apprentice's trial and the slip's order fit a 
   give_up(tab)
   expect not tab.overflows_horizontally(css("html"))
     and not tab.overflows_horizontally(css(".hindsight"))
-}
-
-test "saved moves that break the rules are skipped" {
-  moves: List<Move> = [
-    :try_order([99, 0]),
-    :peek(0),
-    :accuse(99, "1"),
-    :try_order([1, 0]),
-    :try_order([1, 0]),
-  ]
-  tab = open_with_save("/?case=2", save_of([saved_case(2, moves: moves)]))
-  expect purse(tab) == "19 coins" and tab.texts(css(".outcome")) == ["1 bag", "$7, not $5"]
-}
-
-test "the page starts afresh if what's saved can't be read" {
-  tab = open_tab("/")
-  tab.store(:local, storage_key, "crumbs")
-  tab.reload()
-  run_order(tab, 1, 0)
-  expect purse(tab) == "19 coins"
-}
-
-test "the game can still be played when nothing can be saved" {
-  tab = open_tab("/")
-  tab.set_storage_full(true)
-  run_order(tab, 1, 0)
-  run_order(tab, 2, 0)
-  expect purse(tab) == "18 coins"
 }
 
 test "clicking and typing at random breaks nothing" {

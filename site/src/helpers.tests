@@ -80,6 +80,8 @@ pub fn purse(tab: BrowserTab) -> Text { tab.texts(css(".purse .coins")).join("")
 
 pub fn status(tab: BrowserTab) -> Text { tab.texts(css(".run-bar p")).join("") }
 
+pub fn is_called_practice(tab: BrowserTab) -> Bool { tab.has_text(css(".eyebrow"), "Practice") }
+
 // The notebook's orders, newest first.
 pub fn orders(tab: BrowserTab) -> List<Text> { tab.texts(css(".notebook td:has(button)")) }
 

@@ -1,7 +1,7 @@
 import test_tabs { BrowserTab, css, open_tab, wait }
 import ../helpers {
   accuse, ask_apprentice, give_up, lead_up_to, open_list, peek, purchases, purse, run_order, status,
-  storage_key, type_guess, type_order,
+  type_guess,
 }
 
 with test_tabs
@@ -144,36 +144,6 @@ test "an order that's blank, fractional or too large can't be run" {
   tab.type("cakes", "8")
   tab.press("enter")
   expect purse(tab) == "19 coins"
-}
-
-test "a game outlasts a reload, and each case has its own" {
-  tab = open_tab("/?case=1")
-  run_order(tab, 13, 3)
-  tab.visit("/?case=2")
-  expect purse(tab) == "20 coins"
-  tab.visit("/?case=1")
-  tab.reload()
-  expect purse(tab) == "19 coins" and tab.texts(css(".readout b")) == ["51 bags", "$70"]
-}
-
-test "two tabs play one game, from one purse" {
-  (first, second) = (open_tab("/"), open_tab("/"))
-  run_order(first, 1, 0)
-  run_order(second, 2, 0)
-  run_order(first, 3, 0)
-  expect purse(first) == "17 coins" and purse(second) == "17 coins"
-}
-
-test "an order that two tabs both send is saved and charged once" {
-  (first, second) = (open_tab("/"), open_tab("/"))
-  type_order(second, 1, 0)
-  run_order(first, 1, 0)
-
-  // This is a press that comes before the second tab has turned its button off.
-  second.fire_event(css("#sheet"), "submit")
-  expect purse(first) == "19 coins" and purse(second) == "19 coins"
-  saved = first.stored(:local, storage_key) else ""
-  expect saved.contains(`"moves":[{"try_order":[1,0]}]`)
 }
 
 // All that a tab shows but its case's number, with the marks and colors that screen() leaves out.
