@@ -5,6 +5,6 @@ limits site
   may connect to self
   // A view that played a move on a copy of the game could learn the answer for free.
   only site/src/rules/attempt, slow/ may use site/src/rules/game.Game.play, site/src/rules/game.replay
-  only site/src/progress may use site/src/rules/attempt.stet
+  only site/src/progress/ may use site/src/rules/attempt.stet
 
 ui site/

@@ -1,7 +1,8 @@
 import icons { Icon }
 import router
 import site
-import ./progress
+import ./progress/games
+import ./progress/store
 import ./rules/casebook { CaseNumber }
 import ./views/desk { Desk }
 import ./views/help { Help }
@@ -17,7 +18,7 @@ type Overlay = shelf | help
 view Page() {
   // This is worked out once, or solving a case would swap it for the next before its ending was
   // read.
-  var resumed = progress.first_unfinished()
+  var resumed = games.first_unfinished()
   var overlay: Overlay? = none
   live number: CaseNumber? = if router.query("case") is some(text) {
     case_named(text)
@@ -35,8 +36,8 @@ view Page() {
         <Icon name={icons.book_open}/>"How to play"
       </button>
     </header>
-    if progress.lost is some(cases) {
-      <LossNotice cases={cases} on.dismiss={progress.dismiss_loss()}/>
+    if store.lost is some(cases) {
+      <LossNotice cases={cases} on.dismiss={store.dismiss_loss()}/>
     }
     if @number is some(number) {
       <Desk key={number} number={number}/>

@@ -8,7 +8,7 @@ import ../helpers {
 }
 import ../rules/casebook { CaseNumber }
 import ../rules/game { Move }
-import ../save { Progress }
+import ./save { Progress }
 import ./damage { damaged_in_case_3 }
 
 with test_tabs

@@ -6,7 +6,7 @@ import ../helpers {
   store_unheard, type_order,
 }
 import ../rules/game { Move }
-import ../save { Progress }
+import ./save { Progress }
 
 with test_tabs
 

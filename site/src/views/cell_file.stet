@@ -1,7 +1,7 @@
 // The dialog for one cell, where the player can peek at it or accuse it.
 import icons { Icon }
 import widgets/dialog
-import ../progress
+import ../progress/store
 import ../rules/game { Game, Move }
 import ../wording
 import ./accusation { Accusation }
@@ -11,7 +11,7 @@ import ./formula_text { FormulaText }
 
 pub view CellFile(played: Game, at: Size, edit guess: Text, on.move: Move, on.close) {
   live suspicion = played.suspicion(at)
-  live marked: List<Size> = if progress.shows_marks { @suspicion.doubted_tokens() } else { [] }
+  live marked: List<Size> = if store.shows_marks { @suspicion.doubted_tokens() } else { [] }
 
   cell = played.puzzle.sheet.cells[at]
   own = cell.formula() else return

@@ -1,5 +1,6 @@
 // Everything that's on the screen for one case.
-import ../progress
+import ../progress/errand
+import ../progress/games
 import ../rules/casebook { CaseNumber }
 import ../rules/game { Game, Move }
 import ../rules/orders { Order }
@@ -15,8 +16,8 @@ import ./scene { Scene }
 import ./sheet_bar { SheetBar }
 
 pub view Desk(number: CaseNumber) {
-  live case = progress.Case(number)
-  live history = progress.history(@case)
+  live case = games.Case(number)
+  live history = games.history(@case)
   live played = @history.replay()
   live is_practice = @history.is_practice(@played)
   var draft = as_draft(first_order(@played))
@@ -39,7 +40,7 @@ pub view Desk(number: CaseNumber) {
   // Some moves run an order that the player didn't type, and the sheet then changes to show it.
   fn play(move: Move) {
     count_before = @played.orders.size
-    progress.play(@case, move)
+    games.play(@case, move)
     if move is not :try_order(_) and @played.orders.get(count_before) is some(order) {
       show_order(order)
     }
@@ -49,7 +50,7 @@ pub view Desk(number: CaseNumber) {
   task ask_apprentice {
     run while @is_apprentice_working
 
-    if await progress.ask_apprentice(@case) is some(order) { show_order(order) }
+    if await errand.ask_apprentice(@case) is some(order) { show_order(order) }
     @is_apprentice_working = false
   }
 
@@ -87,7 +88,7 @@ pub view Desk(number: CaseNumber) {
             played={@played}
             is_practice={@is_practice}
             on.pick={show_slip(value)}
-            on.restart={progress.restart(@case)}
+            on.restart={games.restart(@case)}
           />
         } else {
           <Brief number={number} hidden={@case.hidden}/>

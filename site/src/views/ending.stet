@@ -1,5 +1,5 @@
 // How a case came out, and what the faulty cell really said.
-import ../progress
+import ../progress/games
 import ../rules/casebook { CaseNumber }
 import ../rules/game { Game }
 import ../rules/orders { Order }
@@ -15,7 +15,7 @@ pub view Ending(number: CaseNumber, played: Game, is_practice: Bool, on.pick: Or
   own = cell.formula() else return
 
   <p class="result">
-    if played.outcome == :solved and not is_practice { <Stars count={progress.stars(number)}/> }
+    if played.outcome == :solved and not is_practice { <Stars count={games.stars(number)}/> }
     <span>{summary(played)} " The typo was in " <b>{cell.name}</b> "."</span>
   </p>
   if is_practice { <PracticeNote/> }

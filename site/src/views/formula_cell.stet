@@ -1,6 +1,6 @@
 // One cell of the board that has a formula.
 import icons { Icon }
-import ../progress
+import ../progress/store
 import ../rules/evidence { Suspicion }
 import ../rules/expression { Value }
 import ../rules/game { Game }
@@ -33,7 +33,7 @@ pub view FormulaCell(played: Game, at: Size, order: List<Int>?, on.examine) {
     <div class="formula">
       if typo is some(found) {
         <FormulaText shown={shown} marked={[found.position]}/>
-      } else if played.is_over() or not progress.shows_marks {
+      } else if played.is_over() or not store.shows_marks {
         <FormulaText shown={shown}/>
       } else {
         <FormulaText shown={shown} marked={@suspicion.doubted_tokens()}/>

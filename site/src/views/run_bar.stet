@@ -1,6 +1,6 @@
 // The bar under the sheet, which runs the order and says what came of it.
 import icons { Icon }
-import ../progress
+import ../progress/store
 import ../rules/game { Game }
 import ../rules/orders { Order }
 import ../rules/sheet { Sheet }
@@ -13,7 +13,7 @@ pub view RunBar(played: Game, draft: List<Int?>) {
   live tried_as = played.orders.find(@order)
 
   // A forecast is free, so an empty purse doesn't stop it.
-  live has_forecast = progress.shows_marks and @refusal is none | some(:too_dear)
+  live has_forecast = store.shows_marks and @refusal is none | some(:too_dear)
 
   <div class="run-bar">
     <button class="primary" aria-label="Run this order" disabled={@refusal is not none}>

@@ -1,11 +1,11 @@
 // Tells the player that a move wasn't saved. It's a toast so that it shows above a cell's dialog.
 import widgets/toasts
-import ../progress
+import ../progress/store
 
 pub view SaveWarning() {
   // Stopping the task takes its toast away, once a save has worked.
   task warn {
-    run while progress.warns_of_failed_save
+    run while store.warns_of_failed_save
 
     _ = await toasts.show_with_button(
       "Your changes couldn't be saved on this device.",
@@ -13,7 +13,7 @@ pub view SaveWarning() {
       kind: :error,
       duration: 0s,
     )
-    progress.dismiss_warning()
+    store.dismiss_warning()
   }
 
   <toasts.ToastList/>

@@ -1,6 +1,6 @@
 // The strip above the sheet, which says what to do with it.
 import icons { Icon }
-import ../progress
+import ../progress/store
 import ../rules/game { Game }
 
 pub view SheetBar(played: Game) {
@@ -25,8 +25,8 @@ pub view SheetBar(played: Game) {
         <input
           type="checkbox"
           role="switch"
-          checked={progress.shows_marks}
-          on.change={progress.show_marks(checked)}
+          checked={store.shows_marks}
+          on.change={store.show_marks(checked)}
           on.keydown={turn_if_enter(event)}
         />
         <span><mark>"Mark"</mark> " where a typo still fits"</span>
@@ -39,5 +39,5 @@ pub view SheetBar(played: Game) {
 fn turn_if_enter(event: KeyEvent) {
   if event.key != "Enter" { return }
   event.prevent_default()
-  if not event.repeat { progress.show_marks(not progress.shows_marks) }
+  if not event.repeat { store.show_marks(not store.shows_marks) }
 }

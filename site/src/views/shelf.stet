@@ -2,7 +2,8 @@
 import icons { Icon }
 import router
 import widgets/dialog
-import ../progress
+import ../progress/faulty_cells
+import ../progress/games
 import ../rules/bakery { Counter }
 import ../rules/casebook { CaseNumber }
 import ./brief
@@ -27,7 +28,7 @@ pub view Shelf(current: CaseNumber?, on.close) {
               {brief.title(number)}
             </Entry>
           }
-          for number in progress.surprises(counter) {
+          for number in games.surprises(counter) {
             <Entry number={number} current={current} on.open={on.close()}>
               <SurpriseName number={number}/>
             </Entry>
@@ -48,18 +49,18 @@ pub view Shelf(current: CaseNumber?, on.close) {
 view Entry(number: CaseNumber, current: CaseNumber?, children: view(), on.open) {
   <a href="?case={number}" aria-current={if number == current { "page" }} on.click={on.open()}>
     <span>"{number}. " children()</span>
-    <Stars count={progress.stars(number)}/>
+    <Stars count={games.stars(number)}/>
   </a>
 }
 
 view SurpriseName(number: CaseNumber) {
-  live faulty_cell = progress.faulty_cell(number)
+  live faulty_cell = faulty_cells.known(number)
 
   // A task stops with its view, so nothing is worked out while the list is closed.
   task look_up {
     run while @faulty_cell == :not_looked_up
 
-    await progress.look_up(number)
+    await faulty_cells.look_up(number)
   }
 
   match @faulty_cell {

@@ -1,8 +1,8 @@
 // What's saved in the browser, and how to read as much of it as can be read.
 import json { Json }
-import ./rules/attempt { Attempt }
-import ./rules/bakery { Counter }
-import ./rules/casebook { CaseNumber }
+import ../rules/attempt { Attempt }
+import ../rules/bakery { Counter }
+import ../rules/casebook { CaseNumber }
 
 pub data Progress is Json {
   attempts: Map<Int, Attempt> = Map(),

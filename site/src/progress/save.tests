@@ -1,5 +1,5 @@
-import ./helpers { save_of, saved_case }
-import ./rules/game { Move }
+import ../helpers { save_of, saved_case }
+import ../rules/game { Move }
 
 // No small slip turns one of these numbers into another.
 const numbers: List<Int> = [1, 22, 333, 4444]
