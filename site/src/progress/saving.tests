@@ -74,3 +74,20 @@ test "a save that drops a later version's field keeps the old text" {
   run_order(tab, 1, 0)
   expect tab.stored(:local, "{storage_key}.replaced") == later
 }
+
+test "a tab follows another that puts the save back just as it was" {
+  (first, second) = (open_with_save("/", save_of([])), open_tab("/"))
+  for _ in 0..2 {
+    make_press(first, :marks)
+    expect not second.is_checked(Press.marks.button)
+    make_press(second, :marks)
+    expect first.is_checked(Press.marks.button)
+  }
+}
+
+test "a tab follows a save that's cleared before its first move" {
+  tab = open_with_save("/?case=2", save_of([saved_case(2, moves: [:find_slip])]))
+  expect purse(tab) == "14 coins"
+  tab.store(:local, storage_key, none)
+  expect purse(tab) == "20 coins"
+}
