@@ -88,71 +88,29 @@ pub fn Game.new(hidden: Frozen<Puzzle>) -> Game {
 
 pub fn Game.is_over(self) -> Bool { @outcome != :open }
 
-// Whether the move names the faulty cell, with a formula that fits the results so far and gives the
-// locked copy's totals for every legal order.
-spec fn Game.is_winning(self, move: Move) -> Bool {
-  move is :accuse(cell, text)
-    and cell == @puzzle.planted.change.cell
-    and @puzzle.sheet.read_change(cell, text) returns guess
-    and is_right(@puzzle.value, guess)
-    and evidence.explains_all(@puzzle.sheet, guess, @trials())
-}
-
 // Makes the move, unless it's refused.
 pub fn Game.play(edit self, move: Move) {
-  claim if (old self).refusal(move) is not none { identical(self, old self) }
-  claim if old @outcome != :open { identical(self, old self) }
-  claim @puzzle == old @puzzle
-
-  // There's one peek, and it can't be moved.
-  claim if old @peeked is not none { @peeked == old @peeked }
-
-  // Only a wrong accusation costs anything but its listed price.
-  claim if (old self).refusal(move) is none and @misses.size == old @misses.size {
-    @coins == old @coins - price(move)
-  }
-
-  claim @coins >= old @coins - max(price(move), miss_price)
-  claim if @outcome == :solved and old @outcome != :solved {
-    move is :accuse(cell, _) and cell == @puzzle.planted.change.cell
-  }
-
-  claim if old @outcome == :open { (@outcome == :solved) == (old self).is_winning(move) }
-
-  // What each move costs, and all that it changes.
   spec before = old self
-  claim if before.refusal(move) is none {
-    match move {
-      :try_order(order) => @coins == before.coins - 1 and @orders == before.orders + [order]
-      :find_slip => @coins == before.coins - 6 and @orders == before.orders + [@puzzle.complaint]
-      :peek(cell) => @coins == before.coins - 2 and @peeked == cell and @orders == before.orders
-      :ask_apprentice(order) => @coins == before.coins - 3
-        and @orders == before.orders + [order]
-        and @apprentice_orders == before.apprentice_orders + [order]
-      :give_up => identical(self, Game { ..before, outcome: :gave_up })
-      :accuse(cell, text) => is_after_accusing(self, before, @puzzle.sheet.read_change(cell, text))
+  spec is_allowed = before.refusal(move) is none
+  claim if is_allowed { is_after(self, before, move) } else { identical(self, before) }
+
+  // An open case is solved by a winning accusation, and by nothing else.
+  claim if before.outcome == :open { (@outcome == :solved) == before.is_winning(move) }
+
+  // Typing what the cell really says solves an open case for free, whatever was played before.
+  spec truth = before.puzzle.planted.change
+  claim if before.outcome == :open and move is :accuse(cell, text) and cell == truth.cell {
+    if @puzzle.sheet.read_change(cell, text) returns guess and guess == truth {
+      @outcome == :solved and @coins == before.coins
     }
   }
 
   // Running an order never leaves more typos than its forecast said.
-  claim if before.refusal(move) is none and move is :try_order(order) | :ask_apprentice(order) {
+  claim if is_allowed and move is :try_order(order) | :ask_apprentice(order) {
     if before.outlook() returns ahead
         and ahead.worst_case(order) returns worst
         and @outlook() returns next {
       next.left.size <= worst
-    }
-  }
-
-  claim if move is not :peek(_) { @peeked == before.peeked }
-  claim if move is not :ask_apprentice(_) { @apprentice_orders == before.apprentice_orders }
-  claim if move is not :accuse(_, _) { @misses == before.misses }
-  claim if move is not :accuse(_, _) | :give_up { @outcome == before.outcome }
-
-  // Typing what the cell really says solves an open case for free, whatever was played before.
-  spec truth = (old @puzzle).planted.change
-  claim if old @outcome == :open and move is :accuse(cell, text) and cell == truth.cell {
-    if @puzzle.sheet.read_change(cell, text) returns guess and guess == truth {
-      @outcome == :solved and @coins == old @coins
     }
   }
 
@@ -176,29 +134,9 @@ pub fn Game.play(edit self, move: Move) {
   }
 }
 
-// A right accusation is free. A wrong one is fined 7 coins, and loses the case just when there
-// aren't that many. The order that disproves it is run, if there is one.
-spec fn is_after_accusing(after: Game, before: Game, guess: Change) -> Bool {
-  found = verdict.judge(before.puzzle.value, guess)
-  if found == :right { return identical(after, Game { ..before, outcome: :solved }) }
-
-  is_fined = if before.coins >= 7 {
-    after.coins == before.coins - 7 and after.outcome == :open
-  } else {
-    after.coins == 0 and after.outcome == :out_of_coins
-  }
-
-  is_fined
-    and after.misses
-      == before.misses + [Miss { guess, verdict: found, trials_before: before.orders.size }]
-    and after.orders
-      == if found is :disproved(order) { before.orders + [order] } else { before.orders }
-}
-
 fn Game.accuse(edit self, guess: Change) {
   proved require @outcome == :open
   proved require not @is_called_innocent(guess.cell)
-  claim (@outcome == :solved) == is_right(@puzzle.value, guess)
   claim is_after_accusing(self, old self, guess)
 
   found = verdict.judge(@puzzle.value, guess)
@@ -231,4 +169,69 @@ pub fn Game.stars(self) -> Int {
 
   if @outcome != :solved { return 0 }
   if @coins >= coins_for_three_stars { 3 } else if @coins >= coins_for_two_stars { 2 } else { 1 }
+}
+
+// The rest is what the claims on `play` mean. They write out the README's prices, so that a mistake
+// in a constant can't change them too.
+
+// What each move costs, and all that it changes.
+spec fn is_after(after: Game, before: Game, move: Move) -> Bool {
+  match move {
+    :try_order(order) => after.coins == before.coins - 1
+      and after.orders == before.orders + [order]
+      and identical(after, Game { ..before, coins: after.coins, orders: after.orders })
+    :peek(cell) => after.coins == before.coins - 2
+      and identical(after, Game { ..before, coins: after.coins, peeked: cell })
+    :ask_apprentice(order) => after.coins == before.coins - 3
+      and after.orders == before.orders + [order]
+      and after.apprentice_orders == before.apprentice_orders + [order]
+      and identical(after, Game {
+        ..before,
+        coins: after.coins,
+        orders: after.orders,
+        apprentice_orders: after.apprentice_orders,
+      })
+    :find_slip => after.coins == before.coins - 6
+      and after.orders == before.orders + [before.puzzle.complaint]
+      and identical(after, Game { ..before, coins: after.coins, orders: after.orders })
+    :accuse(cell, text) => before.puzzle.sheet.read_change(cell, text) returns guess
+      and is_after_accusing(after, before, guess)
+    :give_up => identical(after, Game { ..before, outcome: :gave_up })
+  }
+}
+
+// A right accusation is free. A wrong one is fined 7 coins, and loses the case just when there
+// aren't that many. The order that disproves it is run, if there is one.
+spec fn is_after_accusing(after: Game, before: Game, guess: Change) -> Bool {
+  found = verdict.judge(before.puzzle.value, guess)
+  if found == :right { return identical(after, Game { ..before, outcome: :solved }) }
+
+  is_fined = if before.coins >= 7 {
+    after.coins == before.coins - 7 and after.outcome == :open
+  } else {
+    after.coins == 0 and after.outcome == :out_of_coins
+  }
+
+  is_fined
+    and after.misses
+      == before.misses + [Miss { guess, verdict: found, trials_before: before.orders.size }]
+    and after.orders
+      == if found is :disproved(order) { before.orders + [order] } else { before.orders }
+    and identical(after, Game {
+      ..before,
+      coins: after.coins,
+      outcome: after.outcome,
+      misses: after.misses,
+      orders: after.orders,
+    })
+}
+
+// Whether the move names the faulty cell, with a formula that fits the results so far and gives the
+// locked copy's totals for every legal order.
+spec fn Game.is_winning(self, move: Move) -> Bool {
+  move is :accuse(cell, text)
+    and cell == @puzzle.planted.change.cell
+    and @puzzle.sheet.read_change(cell, text) returns guess
+    and is_right(@puzzle.value, guess)
+    and evidence.explains_all(@puzzle.sheet, guess, @trials())
 }
