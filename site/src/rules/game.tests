@@ -67,7 +67,9 @@ test "an accusation that's plainly wrong is turned away for free" {
   from_bill = Move.accuse(bill, "price - discount + MAX(packing, 5)")
   game = after([from_bill, :try_order([1, 0])])
   expect game.misses.map(miss => miss.verdict) == [:wrong_cell]
-  expect after([from_bill]).refusal(from_bill) == :already_accused
+  expect after([from_bill]).refusal(from_bill) == :called_innocent
+  disproved = Move.accuse(packing, "MAX(boxes, 4)")
+  expect after([disproved]).refusal(disproved) == :contradicted
   expect game.refusal(:accuse(icing, "100")) == :cleared
   expect game.refusal(:accuse(packing, "MAX(boxes, 4)")) == :contradicted
   expect game.refusal(:accuse(packing, "max((boxes),3)")) == :unchanged

@@ -57,7 +57,7 @@ fn advice(played: Game, refusal: Refusal?) -> Text {
     some(:unreadable(reason)) => reason
     some(:unchanged) => "That's what it should say. Edit it to put the typo in."
     some(:contradicted) => "That doesn't fit all of your results. Trying formulas here is free."
-    some(:already_accused) => "The baker has already told you that the typo is in another cell."
+    some(:called_innocent) => "The baker has already told you that the typo is in another cell."
     else => "This cell can't be accused."
   }
 }

@@ -12,9 +12,12 @@ pub type Refusal =
   | not_a_middle_cell
   | not_a_formula_cell
   | unreadable(reason: Text)
+  // The baker has said that the typo is in another cell.
+  | called_innocent
   | cleared
   | unchanged
   | contradicted
+  // This very formula has been fined in this cell.
   | already_accused
   | no_trials_needed
 
@@ -124,7 +127,7 @@ fn Game.accusation_refusal(self, cell: Size, text: Str) -> Refusal? {
   claim (result is none) == @may_accuse(cell, text)
 
   own = @puzzle.sheet.cells.get(cell)?.formula() else return :not_a_formula_cell
-  if @is_called_innocent(cell) { return :already_accused }
+  if @is_called_innocent(cell) { return :called_innocent }
   if @suspicion(cell).is_cleared() { return :cleared }
   guess = @puzzle.sheet.read_change(cell, text) catch problem { return :unreadable(problem.reason) }
   if guess.formula.expression == own.expression {
@@ -134,5 +137,7 @@ fn Game.accusation_refusal(self, cell: Size, text: Str) -> Refusal? {
   }
 
   if not evidence.explains_all(@puzzle.sheet, guess, @trials()) { return :contradicted }
+
+  // A repeat is caught above, by its verdict or the order that disproved it. This is a safety net.
   if @misses.any(miss => miss.guess == guess) { :already_accused } else { none }
 }
