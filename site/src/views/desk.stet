@@ -1,5 +1,4 @@
 // Everything that's on the screen for one case.
-import ../progress/errand
 import ../progress/games
 import ../rules/casebook { CaseNumber }
 import ../rules/game { Game, Move }
@@ -22,7 +21,6 @@ pub view Desk(number: CaseNumber) {
   live is_practice = @history.is_practice(@played)
   var draft = as_draft(first_order(@played))
   var examined: Size? = none
-  var is_apprentice_working = false
   var has_shown_slip = false
 
   var guesses = first_guesses(@played)
@@ -46,20 +44,11 @@ pub view Desk(number: CaseNumber) {
     }
   }
 
-  // A task stops with its view, so leaving the case calls her off for free.
-  task ask_apprentice {
-    run while @is_apprentice_working
-
-    if await errand.ask_apprentice(@case) is some(order) { show_order(order) }
-    @is_apprentice_working = false
-  }
-
   // The game may also be ended by another tab.
   task show_ending {
     run while @played.is_over()
 
     @examined = none
-    @is_apprentice_working = false
     @guesses = first_guesses(@played)
     await next_draw()
     Window.focus("title")
@@ -109,11 +98,7 @@ pub view Desk(number: CaseNumber) {
     <div class="below">
       <Notebook played={@played} on.pick={show_order(value)}/>
       if not @played.is_over() {
-        <Options
-          played={@played}
-          is_apprentice_working={edit @is_apprentice_working}
-          on.move={play(value)}
-        />
+        <Options case={@case} played={@played} on.move={play(value)} on.pick={show_order(value)}/>
       }
     </div>
     if @examined is some(at) {

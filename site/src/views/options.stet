@@ -1,9 +1,13 @@
 // The ways forward for a player who's stuck.
 import widgets/dialog
+import ../progress/errand
+import ../progress/games { Case }
 import ../rules/game { Game, Move }
+import ../rules/orders { Order }
 import ./coins { Coins }
 
-pub view Options(played: Game, edit is_apprentice_working: Bool, on.move: Move) {
+// `on.pick` gets an order that the apprentice has run, to be put on the sheet.
+pub view Options(case: Case, played: Game, on.move: Move, on.pick: Order) {
   var is_asking = false
   live slip_refusal = played.refusal(:find_slip)
 
@@ -17,7 +21,7 @@ pub view Options(played: Game, edit is_apprentice_working: Bool, on.move: Move) 
 
   <section class="panel options">
     <h2>"Stuck?"</h2>
-    <Apprentice played={played} is_working={edit @is_apprentice_working}/>
+    <Apprentice case={case} played={played} on.pick={on.pick(value)}/>
     <div>
       <button
         aria-label="Find the lost slip"
@@ -47,7 +51,8 @@ pub view Options(played: Game, edit is_apprentice_working: Bool, on.move: Move) 
 
 const double_press_ms = 500.0
 
-view Apprentice(played: Game, edit is_working: Bool) {
+view Apprentice(case: Case, played: Game, on.pick: Order) {
+  var is_working = false
   var asked_at: F64? = none
   live refusal = played.apprentice_refusal()
 
@@ -57,6 +62,14 @@ view Apprentice(played: Game, edit is_working: Bool) {
     if @asked_at is some(asked_at) and pressed_at - asked_at <= double_press_ms { return }
     @asked_at = pressed_at
     @is_working = true
+  }
+
+  // A task stops with its view, so she's called off for free if the game ends or the case is left.
+  task work {
+    run while @is_working
+
+    if await errand.ask_apprentice(case) is some(order) { await on.pick(order) }
+    @is_working = false
   }
 
   <div class="apprentice">
