@@ -19,11 +19,10 @@ pub view Desk(number: CaseNumber) {
   live history = games.history(@case)
   live played = @history.replay()
   live is_practice = @history.is_practice(@played)
-  var draft = as_draft(first_order(@played))
   var examined: Size? = none
-  var has_shown_slip = false
-
   var guesses = first_guesses(@played)
+  var has_shown_slip = false
+  var draft = as_draft(first_order(@played))
 
   fn show_order(order: Order) {
     @draft = as_draft(order)
@@ -44,22 +43,23 @@ pub view Desk(number: CaseNumber) {
     }
   }
 
-  // The game may also be ended by another tab.
-  task show_ending {
-    run while @played.is_over()
+  // This runs as a game ends and again as the next begins, whichever tab brings that about.
+  task reset_between_games {
+    restart on @played.is_over()
 
     @examined = none
     @guesses = first_guesses(@played)
-    await next_draw()
-    Window.focus("title")
+
+    // An ending gives the slip for free, so the next game mustn't start with it on the sheet.
+    if @has_shown_slip { @draft = as_draft(first_order(@played)) }
+    @has_shown_slip = false
   }
 
-  // An ending gives the slip for free, so the next game mustn't start with it on the sheet.
-  task put_slip_away {
-    run while @has_shown_slip and not @played.is_over()
+  task focus_ending {
+    run while @played.is_over()
 
-    @draft = as_draft(first_order(@played))
-    @has_shown_slip = false
+    await next_draw()
+    Window.focus("title")
   }
 
   <main>

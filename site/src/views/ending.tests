@@ -1,5 +1,7 @@
 import test_tabs { css, open_tab }
-import ../helpers { accuse, give_up, purse, run_order, save_of, saved_case, store_unheard }
+import ../helpers {
+  accuse, give_up, purse, run_order, save_of, saved_case, store_unheard, type_order,
+}
 import ../rules/game { Outcome }
 
 with test_tabs
@@ -159,4 +161,13 @@ test "the last story leads on to the surprises, and the last case back to the fi
   give_up(tab)
   tab.click("Next case")
   expect tab.texts(css(".eyebrow")) == ["Case 1 · Shop counter"]
+}
+
+test "an ending takes the focus, and an order that the player typed stays for the next game" {
+  tab = open_tab("/?case=2")
+  give_up(tab)
+  expect tab.is_focused(css("h1"))
+  type_order(tab, 5, 1)
+  tab.click("Play again")
+  expect (tab.value("cupcakes"), tab.value("cakes")) == ("5", "1")
 }
