@@ -1,17 +1,16 @@
 // The sheet itself: the order on the left, the totals on the right, and the wires between.
 import ../rules/game { Game }
-import ../rules/orders { Limits }
+import ../rules/orders { Limits, Order }
 import ../rules/sheet { Cell, Sheet }
 import ../wording
 import ./formula_cell { FormulaCell }
 import ./wires { Wires }
 
-// A field that's blank, or doesn't hold a whole number, is none in `draft`.
-pub view Board(played: Game, edit draft: List<Int?>, on.examine: Size) {
+// `draft` is what's in the fields, and `order` is what that comes to.
+pub view Board(played: Game, edit draft: List<Int?>, order: Order, on.examine: Size) {
   var pointed_at: Size? = none
   var focused_at: Size? = none
-  live typed = @draft.filter_map(amount => amount)
-  live order: List<Int>? = if played.puzzle.sheet.is_legal(@typed) { @typed } else { none }
+  live legal_order: Order? = if played.puzzle.sheet.is_legal(order) { order } else { none }
 
   plan = played.puzzle.sheet
 
@@ -48,7 +47,7 @@ pub view Board(played: Game, edit draft: List<Int?>, on.examine: Size) {
                 :formula(_) => <FormulaCell
                   played={played}
                   at={at}
-                  order={@order}
+                  order={@legal_order}
                   on.examine={on.examine(at)}
                 />
               }

@@ -22,7 +22,11 @@ pub view Desk(number: CaseNumber) {
   var examined: Size? = none
   var guesses = first_guesses(@played)
   var has_shown_slip = false
+
+  // A field that's blank, or doesn't hold a whole number, is none in the draft. The order is then
+  // too short to be legal.
   var draft = as_draft(first_order(@played))
+  live typed_order: Order = @draft.filter_map(amount => amount)
 
   fn show_order(order: Order) {
     @draft = as_draft(order)
@@ -89,11 +93,16 @@ pub view Desk(number: CaseNumber) {
       id="sheet"
       class="panel"
       aria-label="Trial order"
-      on.submit={play(:try_order(@draft.filter_map(amount => amount)))}
+      on.submit={play(:try_order(@typed_order))}
     >
       <SheetBar played={@played}/>
-      <Board played={@played} draft={edit @draft} on.examine={@examined = value}/>
-      <RunBar played={@played} draft={@draft}/>
+      <Board
+        played={@played}
+        draft={edit @draft}
+        order={@typed_order}
+        on.examine={@examined = value}
+      />
+      <RunBar played={@played} draft={@draft} order={@typed_order}/>
     </form>
     <div class="below">
       <Notebook played={@played} on.pick={show_order(value)}/>

@@ -4,12 +4,13 @@ import ../progress/store
 import ../rules/evidence { Suspicion }
 import ../rules/expression { Value }
 import ../rules/game { Game }
+import ../rules/orders { Order }
 import ../rules/switches { Switch }
 import ../wording
 import ./formula_text { FormulaText }
 
 // `order` is the one that's typed in, or none while that isn't legal.
-pub view FormulaCell(played: Game, at: Size, order: List<Int>?, on.examine) {
+pub view FormulaCell(played: Game, at: Size, order: Order?, on.examine) {
   live suspicion = played.suspicion(at)
   live values: List<Value>? = order.map(amounts => played.puzzle.sheet.run(amounts))
 
@@ -72,7 +73,7 @@ view Lamps(lamps: List<Switch>) {
 }
 
 // What the locked copy shows in this cell, once the order has been run.
-view Readout(played: Game, at: Size, order: List<Int>?) {
+view Readout(played: Game, at: Size, order: Order?) {
   plan = played.puzzle.sheet
 
   if order is some(amounts) and played.reading(amounts, at) is some(reading) {

@@ -7,10 +7,10 @@ import ../rules/sheet { Sheet }
 import ../wording
 import ./coins { Coins }
 
-pub view RunBar(played: Game, draft: List<Int?>) {
-  live order = draft.filter_map(amount => amount)
-  live refusal = played.refusal(:try_order(@order))
-  live tried_as = played.orders.find(@order)
+// `draft` is what's in the fields, and `order` is what that comes to.
+pub view RunBar(played: Game, draft: List<Int?>, order: Order) {
+  live refusal = played.refusal(:try_order(order))
+  live tried_as = played.orders.find(order)
 
   // A forecast is free, so an empty purse doesn't stop it.
   live has_forecast = store.shows_marks and @refusal is none | some(:too_dear)
@@ -41,7 +41,7 @@ pub view RunBar(played: Game, draft: List<Int?>) {
           }
         }
       </p>
-      if @has_forecast { <Forecast played={played} order={@order}/> }
+      if @has_forecast { <Forecast played={played} order={order}/> }
     </div>
     <div class="purse">"Purse " <Coins count={played.coins}/></div>
   </div>
