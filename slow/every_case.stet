@@ -15,7 +15,7 @@ const tries = 100
 const pinned_digest = "671654aad26d1387a323c63930794f2adc3e6218b9bb34501ceb564da22ccc76"
 
 fn draw_and_solve(number: CaseNumber) -> Text {
-  drawn = casebook.draw(casebook.counter(number).sheet(), number, tries)
+  drawn = casebook.draw(casebook.sheet_id(number).sheet(), number, tries)
     else panic("case {number} got no typo")
   hidden = Frozen.of(drawn)
   unlocked = game.replay(hidden, [:find_slip, :give_up])
@@ -33,7 +33,7 @@ fn play_each_puzzle(numbers: [CaseNumber], lines: [Text]) {
   var firsts = Map<(Text, Text), CaseNumber>()
   for at, number in numbers {
     typo_and_slip = lines[at].cut(' ').1 else panic("a line has only its number")
-    _ = firsts.get_or_insert((casebook.counter(number).name, typo_and_slip), number)
+    _ = firsts.get_or_insert((casebook.sheet_id(number).name, typo_and_slip), number)
   }
 
   purses = parallel.map(firsts.values(), number => {

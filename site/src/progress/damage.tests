@@ -24,7 +24,7 @@ fn expect_only_case_3_is_new(tab: BrowserTab) {
   expect purse(tab) == "20 coins" and not is_called_practice(tab) and listed_stars(tab, 3) == 0
   tab.visit("/?case=2")
   expect listed_stars(tab, 1) == 3
-  expect purse(tab) == "19 coins" and tab.texts(css(".outcome")) == ["1 bag", "$7, not $5"]
+  expect purse(tab) == "19 coins" and tab.texts(css(".reading")) == ["1 bag", "$7, not $5"]
   expect not tab.is_checked("Mark where a typo still fits")
 }
 

@@ -1,7 +1,7 @@
 // Hands the saved games to the views. A game is kept as its moves, and is rebuilt by playing them
 // again.
 import ../rules/attempt { Attempt }
-import ../rules/bakery { Counter }
+import ../rules/bakery { SheetId }
 import ../rules/casebook { CaseNumber }
 import ../rules/game { Game, Move }
 import ../rules/puzzle { Puzzle }
@@ -46,7 +46,7 @@ pub fn restart(case: Case) { change_attempt(case, kept => kept.restart(case.hidd
 
 pub fn stars(number: CaseNumber) -> Int { store.saved.attempts.get(number)?.stars else 0 }
 
-pub fn surprises(counter: Counter) -> List<CaseNumber> { store.saved.surprises(counter) }
+pub fn surprises(sheet_id: SheetId) -> List<CaseNumber> { store.saved.surprises(sheet_id) }
 
 // The first case whose first game hasn't ended.
 pub fn first_unfinished() -> CaseNumber {

@@ -1,7 +1,7 @@
 // What's saved in the browser, and how to read as much of it as can be read.
 import json { Json }
 import ../rules/attempt { Attempt }
-import ../rules/bakery { Counter }
+import ../rules/bakery { SheetId }
 import ../rules/casebook { CaseNumber }
 
 pub data Progress is Json {
@@ -14,10 +14,10 @@ pub data Progress is Json {
 
 // The drawn cases on this sheet that have been played. Being saved is the only sign of that, since
 // Play again in an old save left no moves, stars or stage.
-pub fn Progress.surprises(self, counter: Counter) -> List<CaseNumber> {
+pub fn Progress.surprises(self, sheet_id: SheetId) -> List<CaseNumber> {
   claim every number: CaseNumber {
     result.has(number)
-      == (number >= 10 and @attempts.has(number) and casebook.counter(number) == counter)
+      == (number >= 10 and @attempts.has(number) and casebook.sheet_id(number) == sheet_id)
   }
 
   claim every at in 1..result.size { result[at - 1] < result[at] }
@@ -27,7 +27,9 @@ pub fn Progress.surprises(self, counter: Counter) -> List<CaseNumber> {
     invariant found.all_distinct(it => it) and every done in found { not _rest.has(done) }
 
     number = CaseNumber.of(saved) else continue
-    if casebook.story(number) is none and casebook.counter(number) == counter { found.push(number) }
+    if casebook.story(number) is none and casebook.sheet_id(number) == sheet_id {
+      found.push(number)
+    }
   }
 
   found.sorted()

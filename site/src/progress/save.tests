@@ -1,7 +1,7 @@
 import ../helpers { save_of, saved_case }
 import ../rules/game { Move }
 
-// No small slip turns one of these numbers into another.
+// No small damage turns one of these numbers into another.
 const numbers: List<Int> = [1, 22, 333, 4444]
 
 // These digits are in the moves, and nowhere else in the save or the junk that's put in it.

@@ -65,7 +65,7 @@ test "saved moves that break the rules are skipped" {
     :try_order([1, 0]),
   ]
   tab = open_with_save("/?case=2", save_of([saved_case(2, moves: moves)]))
-  expect purse(tab) == "19 coins" and tab.texts(css(".outcome")) == ["1 bag", "$7, not $5"]
+  expect purse(tab) == "19 coins" and tab.texts(css(".reading")) == ["1 bag", "$7, not $5"]
 }
 
 test "a save that drops a later version's field keeps the old text" {

@@ -1,8 +1,8 @@
-import ./bakery { Counter, hotel, shop }
+import ./bakery { SheetId, hotel, shop }
 import ./sheet { Sheet }
 import ./typos
 
-// The ticket's words, with no shortcut: the smallest of every order's largest group.
+// Her rule, with no shortcut: the smallest of every order's largest group.
 fn plain_best_order(plan: Sheet, left: [Change], peeked: Size?) -> Order? {
   ranked = plan.legal_orders().map(order => {
     groups = left.group_by(
@@ -37,7 +37,7 @@ test "she agrees with a plain search, whichever typos are left and whichever cel
 
 test "she agrees with a plain search on the larger sheets" {
   set_time_limit(120s)
-  plan = each(Counter.party, Counter.hotel).sheet()
+  plan = each(SheetId.party, SheetId.hotel).sheet()
   var rng = random.new(1)
   left = rng.sample(every_typo(plan), each(3, 24))
   expect_plain_choice(plan, left, plan.find(each("discount", "no peek")))
@@ -46,11 +46,11 @@ test "she agrees with a plain search on the larger sheets" {
 // This also shows that no allowed typo makes any legal order panic, which the proofs suppose.
 test "she agrees with a plain search when every typo is left" {
   set_time_limit(300s)
-  plan = each(Counter.all).sheet()
+  plan = each(SheetId.all).sheet()
   expect_plain_choice(plan, every_typo(plan), none)
 }
 
-test "with every typo left, she picks the ticket's order on the hotel's sheet" {
+test "with every typo left, her order on the hotel's sheet is 9 éclairs and 11 pies" {
   set_time_limit(120s)
   ahead = Outlook { sheet: hotel, left: every_typo(hotel), visible: hotel.total_cells() }
   expect best_order(ahead) == [9, 11, 1, 3]

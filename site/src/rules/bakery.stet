@@ -1,11 +1,12 @@
-// The bakery's three sheets. They're read when the page is built, so a slip here stops the build.
+// The bakery's three sheets. They're read when the page is built, so a mistake stops the build.
 import ./formula
 import ./orders { Limits }
 import ./sheet { Cell, Content, Sheet, Unit }
 
-pub type Counter = shop | party | hotel
+// Picks one of the sheets.
+pub type SheetId = shop | party | hotel
 
-pub fn Counter.sheet(self) -> Sheet {
+pub fn SheetId.sheet(self) -> Sheet {
   match self {
     :shop => shop
     :party => party

@@ -15,7 +15,7 @@ test "the hotel's sheet matches sums done by hand" {
 }
 
 test "a sheet with no typo gives whole numbers for every legal order" {
-  plan = each(Counter.all).sheet()
+  plan = each(SheetId.all).sheet()
   expect plan.legal_orders().all(order => plan.run(order).all(value => value is not none))
 }
 
@@ -36,7 +36,7 @@ test "the middle cells are those between the order and the totals" {
 
 // The game's claims say what's shown in terms of is_total and is_middle.
 test "on every sheet the totals are sugar and bill, and each other formula is a middle cell" {
-  plan = each(Counter.all).sheet()
+  plan = each(SheetId.all).sheet()
   for at, cell in plan.cells {
     is_total = cell.name == "sugar" or cell.name == "bill"
     expect plan.is_total(at) == is_total
@@ -72,10 +72,10 @@ fn plain_hotel(eclairs: Int, pies: Int, notice: Int, years: Int) -> (Int, Int) {
 }
 
 test "each sheet's totals match a plain model, for every legal order" {
-  counter = each(Counter.all)
-  plan = counter.sheet()
+  sheet_id = each(SheetId.all)
+  plan = sheet_id.sheet()
   for order in plan.legal_orders() {
-    (sugar, bill) = match counter {
+    (sugar, bill) = match sheet_id {
       :shop => plain_shop(order[0], order[1])
       :party => plain_party(order[0], order[1], order[2])
       :hotel => plain_hotel(order[0], order[1], order[2], order[3])

@@ -55,7 +55,9 @@ test "the drawn cases haven't changed" {
 
 test "any drawn case gets a typo of its own" (number: CaseNumber) {
   set_time_limit(120s)
-  if number > stories.size { expect draw(counter(number).sheet(), number) == open(number) }
+  if number > stories.size {
+    expect draw(sheet_id(number).sheet(), number) == open(number)
+  }
 }
 
 test "drawn cases use every cell of the shop's sheet" {
@@ -73,7 +75,7 @@ test "a careful player solves every story without guessing, peeking or the slip"
 
 test "a careful player solves drawn cases on each sheet in the same way" {
   set_time_limit(120s)
-  played = play_carefully(drawn_case(each(Counter.all), each(0..5)))
+  played = play_carefully(drawn_case(each(SheetId.all), each(0..5)))
   expect played.outcome == :solved and played.misses.is_empty()
 }
 

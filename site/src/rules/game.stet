@@ -11,7 +11,7 @@ import ./verdict { Verdict, is_right }
 
 part game/refusals, game/shown, game/secrecy, proofs/game
 
-pub const fee = 20
+pub const starting_coins = 20
 pub const trial_price = 1
 pub const peek_price = 2
 pub const apprentice_price = 3
@@ -51,7 +51,7 @@ fn Miss.clears(self, cell: Int) -> Bool { @verdict == :wrong_cell and @guess.cel
 
 pub type Game {
   pub readonly puzzle: Frozen<Puzzle>,
-  pub readonly coins: Int = fee,
+  pub readonly coins: Int = starting_coins,
   pub readonly orders: List<Order> = [],
   // Those of the orders that the apprentice chose.
   pub readonly apprentice_orders: List<Order> = [],
@@ -59,7 +59,7 @@ pub type Game {
   pub readonly misses: List<Miss> = [],
   pub readonly outcome: Outcome = :open,
 }
-  claim 0 <= @coins <= fee
+  claim 0 <= @coins <= starting_coins
   claim every order in @orders { @puzzle.sheet.is_legal(order) }
   claim if @peeked is some(cell) { @puzzle.sheet.is_middle(cell) }
   // A wrong accusation always costs the third star.

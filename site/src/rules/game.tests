@@ -1,4 +1,4 @@
-import ./bakery { Counter, shop }
+import ./bakery { SheetId, shop }
 import ./casebook
 import ./helpers { shop_with }
 
@@ -163,13 +163,13 @@ fn move_for(game: Game, step: Step, legal: [Order]) -> Move {
 
 // The claims say nothing of a call that panics, so this makes the calls that the page does.
 test "on any sheet, the purse adds up and the typo can still be typed in" (
-  counter: Counter,
+  sheet_id: SheetId,
   roll: u8,
   steps: Steps,
 ) {
   set_time_limit(120s)
-  var game = Game(Frozen.of(casebook.open(casebook.drawn_case(counter, roll)))), spent = 0
-  legal = counter.sheet().legal_orders()
+  var game = Game(Frozen.of(casebook.open(casebook.drawn_case(sheet_id, roll)))), spent = 0
+  legal = sheet_id.sheet().legal_orders()
   for step in steps {
     move = move_for(game, step, legal)
     is_taken = game.refusal(move) is none

@@ -21,9 +21,9 @@ fn in_cell(plan: Sheet, cell: Size) -> List<Typo> {
   names = plan.names_left_of(plan.cells[cell].column)
   var found = List<Typo>()
   for position, token in own.tokens {
-    for slip in slips(plan, token) {
+    for wrong in mistyped_tokens(plan, token) {
       var typed = copy own.tokens
-      typed[position] = slip
+      typed[position] = wrong
 
       // A spreadsheet would have refused a formula that it couldn't read, so that's no typo.
       mistyped = formula.from_tokens(typed, names) catch _ { continue }
@@ -35,9 +35,9 @@ fn in_cell(plan: Sheet, cell: Size) -> List<Typo> {
 }
 
 // What someone might have typed in place of this token.
-fn slips(plan: Sheet, token: Token) -> List<Token> {
+fn mistyped_tokens(plan: Sheet, token: Token) -> List<Token> {
   match token {
-    :number(number) => number_slips(number).map(other => Token.number(other))
+    :number(number) => mistyped_numbers(number).map(other => Token.number(other))
     :name(name) => neighbors(plan, name).map(other => Token.name(other))
     :operator(:plus) => [:operator(:minus), :operator(:times)]
     :operator(:minus | :times) => [:operator(:plus)]
@@ -53,7 +53,7 @@ fn slips(plan: Sheet, token: Token) -> List<Token> {
 }
 
 // One digit is wrong, dropped, doubled or swapped with the next, or a zero is added at the end.
-fn number_slips(number: Whole) -> List<Whole> {
+fn mistyped_numbers(number: Whole) -> List<Whole> {
   digits = "{number}"
   var spellings: List<Text> = ["{digits}0"]
   for at in 0..digits.size {

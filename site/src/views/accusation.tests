@@ -42,7 +42,7 @@ test "a wrong accusation is fined once, and the order that disproves it is shown
     == "Wrong, and it cost you 7 coins. The baker ran 0 cupcakes, 0 cakes, and got other totals than yours."
   tab.click("Close")
   expect purse(tab) == "13 coins" and tab.value("cupcakes") == "0"
-  expect tab.texts(css(".outcome")) == ["1 bag", "$5, not $3"]
+  expect tab.texts(css(".reading")) == ["1 bag", "$5, not $3"]
 }
 
 test "a wrong accusation that clears its own cell is still explained" {
@@ -59,7 +59,7 @@ test "the right totals from the wrong cell are fined, and run no order" {
   expect advice_on(tab)
     == "Wrong, and it cost you 7 coins. That gives the same totals as the locked copy, but the typo is in another cell."
   tab.click("Close")
-  expect purse(tab) == "13 coins" and tab.count(css(".outcome")) == 0
+  expect purse(tab) == "13 coins" and tab.count(css(".reading")) == 0
 }
 
 test "a cell that the baker has called innocent can't cost a second fine" {
@@ -109,7 +109,7 @@ test "the one peek shows a middle cell for every trial, and counts as a result" 
   expect tab.texts(css(".cell:not(.cleared) .heading b")) == ["packing"]
   run_order(tab, 0, 7)
   expect tab.texts(css(".readout b")) == ["$105", "16 bags", "$102"]
-  expect tab.texts(css(".outcome")) == ["$105", "16 bags", "$102", "$2", "1 bag", "$7, not $5"]
+  expect tab.texts(css(".reading")) == ["$105", "16 bags", "$102", "$2", "1 bag", "$7, not $5"]
   tab.click("Examine packing")
   expect tab.is_visible(field) and not tab.is_visible("Peek")
 }

@@ -94,7 +94,7 @@ test "playing again in a tab that's out of date keeps the game that another tab 
   accuse(tab, "packing", "MAX(boxes, 5)")
   store_unheard(tab, save_of([saved_case(2, moves: [:try_order([1, 0])], stars: 3)]))
   tab.click("Play again")
-  expect purse(tab) == "19 coins" and tab.texts(css(".outcome")) == ["1 bag", "$7, not $5"]
+  expect purse(tab) == "19 coins" and tab.texts(css(".reading")) == ["1 bag", "$7, not $5"]
 }
 
 test "the question about giving up goes for good when another tab ends the game" {

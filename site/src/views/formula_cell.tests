@@ -22,7 +22,7 @@ test "every lamp belongs to the formula that's printed above it" {
   set_time_limit(120s)
   number = each(1..=30)
   tab = unlocked_at_the_slip(number)
-  plan = casebook.counter(number).sheet()
+  plan = casebook.sheet_id(number).sheet()
   order = plan.cells_in(0).filter_map(at => tab.value(plan.cells[at].name).to_int())
   printed = tab.texts(css(".cell code"))
   var wanted = List<Text>()

@@ -40,7 +40,7 @@ pub view Help(on.close) {
         </p>
       </section>
       <section>
-        <h3>"Your purse of {game.fee} coins"</h3>
+        <h3>"Your purse of {game.starting_coins} coins"</h3>
         <dl>
           <dt>"A trial order"</dt> <dd><Coins count={game.trial_price}/></dd>
           <dt>"Your one peek at a middle cell"</dt> <dd><Coins count={game.peek_price}/></dd>

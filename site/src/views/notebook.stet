@@ -40,7 +40,7 @@ pub view Notebook(played: Game, on.pick: Order) {
                 <small class="muted">"by the apprentice"</small>
               }
             }
-            else => <Outcome plan={played.puzzle.sheet} trial={trial} name={field}/>
+            else => <ReadingCell plan={played.puzzle.sheet} trial={trial} name={field}/>
           }
         }
       </data_table.Table>
@@ -59,12 +59,12 @@ fn columns_for(played: Game) -> List<data_table.Column> {
   ] + seen.map(name => data_table.column(name, name, cell_class: "wrap", has_data: false))
 }
 
-view Outcome(plan: Sheet, trial: Trial, name: Text) {
+view ReadingCell(plan: Sheet, trial: Trial, name: Text) {
   at = plan.find(name) else return
   reading = trial.reading(at) else return
   right = plan.run(trial.order)[at]
 
-  <span class="outcome">
+  <span class="reading">
     if reading.value == right {
       "{wording.amount(plan.cells[at], right)}"
     } else {

@@ -82,7 +82,7 @@ test "on the hotel's sheet she's shown working, and pressing again meanwhile buy
   expect note(tab) == "She's working on it…" and tab.is_disabled(ask) and purse(tab) == "20 coins"
   wait(3s)
   expect orders(tab) == ["9 éclairs, 11 pies, 1 day, 3 years by the apprentice"]
-  expect tab.texts(css(".outcome")).last() == "$231, not $222"
+  expect tab.texts(css(".reading")).last() == "$231, not $222"
   expect purse(tab) == "17 coins" and typos_left(tab) == 31 and tab.is_enabled(ask)
 }
 

@@ -73,7 +73,7 @@ test "the bar follows a game on the party's sheet, from its first forecast to it
   expect status(tab) == "You haven't run this order yet."
   expect forecast(tab) == "At worst, 229 of 257 typos would be left."
   tab.click("Run this order")
-  expect tab.texts(css(".outcome"))[1] == "$136, not $126"
+  expect tab.texts(css(".reading"))[1] == "$136, not $126"
   accuse(tab, "fuel", "MIN(detour * 3, 40)")
   expect tab.texts(css(".result")) == ["Solved, with 18 coins left. The typo was in fuel."]
   expect tab.texts(css(".hindsight"))

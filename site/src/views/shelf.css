@@ -3,7 +3,7 @@
 /* A long list can be closed from anywhere in it. */
 .shelf > :global(.top) { position: sticky; top: 0; padding-block: 1.5rem 0.5rem; background: inherit }
 
-.counters { display: grid; grid-template-columns: repeat(auto-fit, minmax(14rem, 1fr)); gap: 1.25rem }
+.sheets { display: grid; grid-template-columns: repeat(auto-fit, minmax(14rem, 1fr)); gap: 1.25rem }
 section { display: grid; align-content: start; gap: 0.5rem }
 
 h3 { display: flex; align-items: baseline; justify-content: space-between; margin: 0; font-size: 1.15rem }

@@ -4,38 +4,38 @@ import router
 import widgets/dialog
 import ../progress/faulty_cells
 import ../progress/games
-import ../rules/bakery { Counter }
+import ../rules/bakery { SheetId }
 import ../rules/casebook { CaseNumber }
 import ./brief
 import ./dialog_top { DialogTop }
 import ./stars { Stars }
 
 pub view Shelf(current: CaseNumber?, on.close) {
-  fn open_drawn_case(counter: Counter) {
-    router.push("?case={casebook.drawn_case(counter, Random.below(casebook.last_case))}")
+  fn open_drawn_case(sheet_id: SheetId) {
+    router.push("?case={casebook.drawn_case(sheet_id, Random.below(casebook.last_case))}")
     on.close()
   }
 
   <dialog.Dialog class="shelf" aria-label="Cases" on.close={on.close()}>
     <DialogTop on.close={on.close()}><h2>"Cases"</h2></DialogTop>
-    <div class="counters">
-      for counter in Counter.all {
-        plan = counter.sheet()
+    <div class="sheets">
+      for sheet_id in SheetId.all {
+        plan = sheet_id.sheet()
         <section>
           <h3>{plan.title} <small>"{plan.formula_cells().size} formulas"</small></h3>
-          for number in 1..=casebook.stories.size if casebook.counter(number) == counter {
+          for number in 1..=casebook.stories.size if casebook.sheet_id(number) == sheet_id {
             <Entry number={number} current={current} on.open={on.close()}>
               {brief.title(number)}
             </Entry>
           }
-          for number in games.surprises(counter) {
+          for number in games.surprises(sheet_id) {
             <Entry number={number} current={current} on.open={on.close()}>
               <SurpriseName number={number}/>
             </Entry>
           }
           <button
             aria-label="A surprise from the {plan.title.lower_ascii()}"
-            on.click={open_drawn_case(counter)}
+            on.click={open_drawn_case(sheet_id)}
           >
             <Icon name={icons.dices}/>
             "A surprise"

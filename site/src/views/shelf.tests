@@ -10,8 +10,8 @@ with test_tabs
 const discount_in_4242 = "IF(price >= 60, ROUNDDOWN(price / 17), 0)"
 
 // The entries that follow a sheet's three stories, in the open list.
-fn listed(tab: BrowserTab, counter: Counter) -> List<Text> {
-  tab.texts(css("dialog section:nth-of-type({Int(counter) + 1}) a"))[3..]
+fn listed(tab: BrowserTab, sheet_id: SheetId) -> List<Text> {
+  tab.texts(css("dialog section:nth-of-type({Int(sheet_id) + 1}) a"))[3..]
 }
 
 fn go_to(tab: BrowserTab, entry: Str) {
@@ -187,7 +187,9 @@ test "sixty surprises fit a phone, where the last can be reached and the list cl
   tab = open_with_save("/", save_of(cases))
   tab.resize(each(320, 390), 640)
   open_list(tab)
-  expect Counter.all.all(counter => listed(tab, counter).count(it => it.contains("Trouble")) == 20)
+  expect SheetId.all.all(
+    sheet_id => listed(tab, sheet_id).count(it => it.contains("Trouble")) == 20
+  )
   expect tab.count(css("dialog a")) == 69
   expect listed(tab, :shop).first() == "300. Trouble in icing"
   expect listed(tab, :hotel).last() == "359. Trouble in rate"

@@ -32,7 +32,7 @@ test "the keyboard lights a cell's wires too" with test_tabs {
 test "on every sheet, the focus and the pointer each light all of a cell's wires" with test_tabs {
   set_time_limit(120s)
   (number, is_pointing) = (each(1, 4, 7), each(true, false))
-  plan = casebook.counter(number).sheet()
+  plan = casebook.sheet_id(number).sheet()
   tab = open_tab("/?case={number}")
   for at, cell in plan.cells {
     control: Text = if cell.content is :input(_) { cell.name } else { "Examine {cell.name}" }

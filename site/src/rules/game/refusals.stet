@@ -21,7 +21,7 @@ pub type Refusal =
   | already_accused
   | no_trials_needed
 
-// The claims write out the README's prices, so that a slip in a constant can't change them too.
+// This writes out the README's prices, so that a mistake in a constant can't change them too.
 spec fn Game.may_play(self, move: Move) -> Bool {
   plan = @puzzle.sheet
   match move {
