@@ -50,7 +50,3 @@ h1, h2, h3 { font-family: var(--font-heading); letter-spacing: 0 }
   border: 1px solid var(--rule);
   border-radius: 16px;
 }
-
-/* The only toast is the warning of a failed save. It keeps off the purse, and has its own Dismiss. */
-.toasts { --toasts-inset: auto 0 1rem; margin-inline: auto }
-.toast-dismiss { display: none }

@@ -16,5 +16,5 @@ pub view SaveWarning() {
     store.dismiss_warning()
   }
 
-  <toasts.ToastList/>
+  <toasts.ToastList class="save-warning"/>
 }
