@@ -4,6 +4,8 @@ import ../rules/attempt { Attempt }
 import ../rules/bakery { SheetId }
 import ../rules/casebook { CaseNumber }
 
+// A damaged save's other fields are read by `Outline` and `find_settings`, so any change to a field
+// or its default belongs in those too.
 pub data Progress is Json {
   attempts: Map<Int, Attempt> = Map(),
   shows_marks: Bool = true,
@@ -72,7 +74,8 @@ fn read_case_by_case(text: Str) -> Recovered {
   Recovered { progress, is_damaged }
 }
 
-// A Progress whose cases are still text.
+// A Progress whose cases are still text. It has to keep the same fields and defaults, as a test
+// checks, or damage to one case would cost a setting too.
 data Outline is Json {
   attempts: List<json.RawJson> = [],
   shows_marks: Bool = true,

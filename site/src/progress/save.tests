@@ -129,6 +129,17 @@ test "a save that the page wrote is read back as it was" (saved: Progress) {
   expect read(json.encode(saved)) == Recovered { progress: saved, is_damaged: false }
 }
 
+test "the readers of a damaged save keep in step with Progress's fields" (saved: Progress) {
+  (text, settings) = (json.encode(saved), Progress { ..saved, attempts: Map() })
+  expect json.decode_strict<Outline>(text).settings() == settings
+  expect find_settings(text) == settings
+}
+
+test "the readers of a damaged save keep in step with Progress's defaults" {
+  expect json.encode(Outline {}) == json.encode(Progress {})
+  expect find_settings("") == Progress {}
+}
+
 // The other tests build their saves from moves, so this one holds the spelling that browsers have.
 test "a save is spelled as it always was, and may leave out its stars and its marks switch" {
   all_moves = moves + [Move.ask_apprentice([5, 8])]
