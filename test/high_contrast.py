@@ -118,7 +118,13 @@ def main():
     with tempfile.TemporaryDirectory(ignore_cleanup_errors=True) as profile:
         # Chromium talks on descriptors 3 and 4, and quits when they're closed.
         command = ["sh", "-c", 'exec "$@" 3<&0 4>&1 >/dev/null 2>&1', "sh", program]
-        flags = ["--headless", "--no-sandbox", "--remote-debugging-pipe", f"--user-data-dir={profile}"]
+        flags = ["--headless", "--remote-debugging-pipe", f"--user-data-dir={profile}"]
+
+        # Chromium won't start as root with its sandbox on. Any other machine that can't give it one
+        # says so by the variable that Stet's own tests go by.
+        if os.geteuid() == 0 or os.environ.get("STET_NO_BROWSER_SANDBOX") == "1":
+            flags.append("--no-sandbox")
+
         with subprocess.Popen(command + flags, stdin=subprocess.PIPE, stdout=subprocess.PIPE) as chromium:
             tab = Tab(chromium, f"http://127.0.0.1:{server.server_port}/")
             check_every_lamp_looks_as_it_reads(tab)
