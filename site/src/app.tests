@@ -1,7 +1,23 @@
 import test_tabs { css, open_tab }
-import ./helpers { accuse, ask_apprentice, give_up, run_order }
+import ./helpers { accuse, ask_apprentice, give_up, run_order, status }
 
 with test_tabs
+
+test "the short game in README.md goes as shown" {
+  tab = open_tab("/?case=2")
+  expect tab.has_text(css(".complaint"), "bill came to $5 instead of $3,")
+  run_order(tab, 1, 0)
+  expect tab.texts(css(".reading")) == ["1 bag", "$7, not $5"]
+  expect status(tab) == "Trial 1 got bill wrong! It ruled out 314 typos, and cleared 6 cells."
+  expect tab.texts(css(".cell:not(.cleared) .heading b")) == ["price", "packing"]
+  run_order(tab, 2, 0)
+  expect tab.texts(css(".reading"))[..2] == ["1 bag", "$9, not $7"]
+  expect status(tab) == "Trial 2 got bill wrong! It ruled out 1 typo, and cleared price."
+  expect tab.texts(css(".cell:not(.cleared) code")) == ["MAX(boxes, 3)"]
+  accuse(tab, "packing", "MAX(boxes, 5)")
+  expect tab.texts(css(".result")) == ["Solved, with 18 coins left. The typo was in packing."]
+  expect tab.count(css(".result .earned")) == 3
+}
 
 test "the sheet shows what each cell should come to, for the order that's typed" {
   tab = open_tab("/")
